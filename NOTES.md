@@ -1,0 +1,13 @@
+# Notes
+
+## Open questions
+- **May a reply have gaps?** The spec doesn't say. Here it may, since it says to use scratch only when necessary, and a gap can make scratch unnecessary. The planner wants the least scratch first, and the shortest reply second. `max_reply` caps the length where gaps aren't wanted.
+- **May a step overwrite its own inputs?** The spec only protects "a later step". A step on a small chip often writes as it reads, so here it may not, unless it's marked `reads_first`.
+
+## Rules that must always hold
+1. No request byte is overwritten while a step still needs it, unless it was saved first.
+2. The reply matches the two-buffer reply exactly, so nothing of the request is left in its gaps.
+3. A field that I pinned keeps its offset.
+4. The plan never uses more scratch than it reports, or more buffer than the chip has.
+5. A field is saved only when that's necessary, and "the least possible" is said only when it's true.
+6. I'm told that a reply doesn't fit only when it really doesn't.
