@@ -1,0 +1,190 @@
+// Reads a description of a chip's messages. README.md gives the format.
+import ./message { FieldId, Length, Message, Offset, ReplyField, RequestField, Step, max_buffer }
+
+pub data BadLine { line: Int, reason: Text }
+
+// What's wrong with the line that's being read.
+data Mistake { reason: Text }
+
+// A message whose lines are still being read.
+type Draft {
+  message: Message,
+  line: Int,
+  has_max_reply: Bool = false,
+  fields: Map<Text, FieldId> = Map(),
+  step_names: Set<Text> = Set(),
+  is_written: List<Bool> = [],  // There's one for each reply field.
+}
+
+type Parser {
+  buffer_size: Length? = none,
+  drafts: List<Draft> = [],
+  message_names: Set<Text> = Set(),
+}
+
+pub fn messages(source: [u8]) -> List<Message> {
+  var parser = Parser {}, line = 0
+  for bytes in (source.strip_prefix("\u{feff}") else source).split('\n') {
+    line += 1
+    (code, _) = bytes.cut('#')
+    text = code.utf8() else fail BadLine { line, reason: "the line isn't UTF-8" }
+    parser.read_line(text, line) catch mistake { fail BadLine { line, reason: mistake.reason } }
+  }
+
+  if parser.drafts.is_empty() { fail BadLine { line, reason: "expected a message" } }
+  parser.drafts.map(draft => draft.finish())
+}
+
+fn Parser.read_line(edit self, text: Str, line: Int) {
+  match text.words().list() {
+    [] => {}
+    ["buffer", size] => {
+      if @buffer_size is not none { fail Mistake { reason: "the buffer's size is given twice" } }
+      @buffer_size = length(size)
+    }
+    ["message", name] => @start_message(name, line)
+    ["max_reply", size] => @current().limit_reply(length(size))
+    ["request", name, size] => @current().add_request(name, length(size), none)
+    ["request", name, size, "at", at] => @current().add_request(name, length(size), offset(at))
+    ["reply", name, size] => @current().add_reply(name, length(size), none)
+    ["reply", name, size, "at", at] => @current().add_reply(name, length(size), offset(at))
+    ["step", ..] => @current().add_step(text)
+    [keyword, ..] => fail expected_form(keyword)
+  }
+}
+
+fn expected_form(keyword: Str) -> Mistake {
+  form: Text = match keyword {
+    "buffer" | "max_reply" => "`{keyword} SIZE`"
+    "message" => "`message NAME`"
+    "request" | "reply" => "`{keyword} NAME SIZE [at OFFSET]`"
+    "step" => "`step NAME [reads_first]: INPUT... -> OUTPUT...`"
+    else => "buffer, message, max_reply, request, reply or step, but found `{keyword}`"
+  }
+
+  Mistake { reason: "expected {form}" }
+}
+
+fn Parser.start_message(edit self, name: Str, line: Int) {
+  buffer_size = @buffer_size else fail Mistake { reason: "expected `buffer SIZE` first" }
+  check_name(name, is_taken: @message_names.has(name))
+  @message_names.add(name)
+  empty = Message { name, buffer_size, max_reply: buffer_size, request: [], reply: [], steps: [] }
+  @drafts.push(Draft { message: empty, line })
+}
+
+fn Parser.current(edit self) -> edit Draft fails Mistake {
+  if @drafts.is_empty() { fail Mistake { reason: "expected `message NAME` first" } }
+  @drafts[@drafts.size - 1]
+}
+
+fn Draft.limit_reply(edit self, size: Length) {
+  if @has_max_reply { fail Mistake { reason: "max_reply is given twice" } }
+  if size > @message.buffer_size {
+    fail Mistake { reason: "max_reply is larger than the buffer" }
+  }
+
+  @has_max_reply = true
+  @message.max_reply = size
+}
+
+fn Draft.add_request(edit self, name: Str, size: Length, at: Offset?) {
+  check_name(name, is_taken: @fields.has(name))
+  previous_end = @message.request_size()
+  start = if at is some(given) { Int(given) } else { previous_end }
+  if start < previous_end {
+    fail Mistake { reason: "`{name}` starts before the end of the previous request field" }
+  }
+
+  if start + size > @message.buffer_size {
+    fail Mistake { reason: "`{name}` goes past the end of the buffer" }
+  }
+
+  @fields[name] = :request(@message.request.size)
+  @message.request.push(RequestField { name, size, offset: start })
+}
+
+fn Draft.add_reply(edit self, name: Str, size: Length, pin: Offset?) {
+  check_name(name, is_taken: @fields.has(name))
+  @fields[name] = :reply(@message.reply.size)
+  @message.reply.push(ReplyField { name, size, pin })
+  @is_written.push(false)
+}
+
+fn Draft.add_step(edit self, text: Str) {
+  (head, some(body)) = text.cut(':') else fail expected_form("step")
+  (reads, some(writes)) = body.cut_text("->") else fail expected_form("step")
+  (name, reads_first) = match head.words().list() {
+    [_, word] => (word, false)
+    [_, word, "reads_first"] => (word, true)
+    else => fail expected_form("step")
+  }
+
+  check_name(name, is_taken: @step_names.has(name))
+  @step_names.add(name)
+  inputs = @read_inputs(reads)
+  outputs = @read_outputs(writes)
+  @message.steps.push(Step { name, inputs, outputs, reads_first })
+}
+
+fn Draft.read_inputs(self, names: Str) -> List<FieldId> {
+  var inputs = Set<FieldId>()
+  for name in names.words() {
+    id = @field_named(name)
+    if inputs.has(id) { fail Mistake { reason: "`{name}` is listed twice" } }
+    if id is :reply(field) and not @is_written[field] {
+      fail Mistake { reason: "`{name}` is read before the step that writes it" }
+    }
+
+    inputs.add(id)
+  }
+
+  inputs.keys()
+}
+
+fn Draft.read_outputs(edit self, names: Str) -> List<Size> {
+  var outputs = List<Size>()
+  for name in names.words() {
+    :reply(field) = @field_named(name) else fail Mistake { reason: "`{name}` isn't a reply field" }
+    if @is_written[field] { fail Mistake { reason: "`{name}` is written twice" } }
+    @is_written[field] = true
+    outputs.push(field)
+  }
+
+  if outputs.is_empty() { fail Mistake { reason: "a step has to write a reply field" } }
+  outputs
+}
+
+fn Draft.field_named(self, name: Str) -> FieldId {
+  @fields.get(name) else fail Mistake { reason: "no field named `{name}` is listed above" }
+}
+
+fn Draft.finish(self) -> Message {
+  if @is_written.find(false) is some(field) {
+    fail BadLine { line: @line, reason: "no step writes `{@message.reply[field].name}`" }
+  }
+
+  @message
+}
+
+fn check_name(name: Str, is_taken: Bool) {
+  if not name.bytes.all(byte => byte.is_letter() or byte.is_digit() or byte == '_') {
+    fail Mistake { reason: "a name can only have ASCII letters, digits and _, but found `{name}`" }
+  }
+
+  if is_taken { fail Mistake { reason: "the name `{name}` is already used" } }
+}
+
+fn length(word: Str) -> Length {
+  if number(word) is some(value) and Length.of(value) is some(size) { return size }
+  fail Mistake { reason: "expected a size from 1 to {max_buffer}, but found `{word}`" }
+}
+
+fn offset(word: Str) -> Offset {
+  if number(word) is some(value) and Offset.of(value) is some(start) { return start }
+  fail Mistake { reason: "expected an offset from 0 to {max_buffer}, but found `{word}`" }
+}
+
+fn number(word: Str) -> Int? {
+  if word.strip_prefix("0x") is some(hex) { hex.parse_digits(16) } else { word.parse_digits(10) }
+}

@@ -1,0 +1,84 @@
+const header = "buffer 16\nmessage m\nrequest a 4\nreply x 4\n"
+
+// Returns what's wrong with the lines that follow a valid header of four lines.
+fn mistake_in(lines: Str) -> Text {
+  _ = messages(header + lines) catch e { return "{e.line}: {e.reason}" }
+  "none"
+}
+
+test "every kind of line is read" {
+  source = """
+    buffer 0x20  # a comment
+
+    message pay
+      max_reply 12
+      request amount 6
+      request nonce 4 at 8
+      request pin 2
+      reply status 2 at 0
+      reply mac 8
+      step verify: pin -> status
+      step sign reads_first: amount nonce status -> mac
+    message ping
+    """
+  [pay, ping] = messages(source) else panic("expected two messages")
+  expect (pay.name, pay.buffer_size, pay.max_reply) == ("pay", 32, 12)
+  expect pay.request.map(field => (field.offset, field.size)) == [(0, 6), (8, 4), (12, 2)]
+  expect pay.reply[0] == ReplyField { name: "status", size: 2, pin: 0 } and pay.reply[1].pin is none
+  expect not pay.steps[0].reads_first
+  expect pay.steps[1] == Step {
+    name: "sign",
+    inputs: [:request(0), :request(1), :reply(0)],
+    outputs: [1],
+    reads_first: true,
+  }
+
+  expect ping.max_reply == 32 and ping.steps.is_empty()
+}
+
+test "a file from Windows is read" {
+  expect messages("\u{feff}buffer 1\r\nmessage m\r\nreply x 1\r\nstep s:->x\r\n").size == 1
+}
+
+test "the buffer and a message come first" {
+  expect messages("") fails BadLine { line: 1, reason: "expected a message" }
+  expect messages("message m") fails BadLine { line: 1, reason: "expected `buffer SIZE` first" }
+  expect messages("buffer 1\nreply x 1") fails BadLine {
+    line: 2,
+    reason: "expected `message NAME` first",
+  }
+
+  expect messages([0xff]) fails BadLine { line: 1, reason: "the line isn't UTF-8" }
+}
+
+test "a bad field or limit is refused" {
+  expect mistake_in("reply y") == "5: expected `reply NAME SIZE [at OFFSET]`"
+  expect mistake_in("reply y 0") == "5: expected a size from 1 to 1048576, but found `0`"
+  expect mistake_in("reply y 1 at -1") == "5: expected an offset from 0 to 1048576, but found `-1`"
+  expect mistake_in("reply y 1048577").starts_with("5: expected a size")
+  expect mistake_in("reply y 99999999999999999999999").starts_with("5: expected a size")
+  expect mistake_in("reply a 1") == "5: the name `a` is already used"
+  expect mistake_in("reply y, 1").starts_with("5: a name can only have")
+  expect mistake_in("request b 1 at 3")
+    == "5: `b` starts before the end of the previous request field"
+  expect mistake_in("request b 13") == "5: `b` goes past the end of the buffer"
+  expect mistake_in("request b 12\nstep s: b -> x") == "none"
+  expect mistake_in("buffer 8") == "5: the buffer's size is given twice"
+  expect mistake_in("max_reply 17") == "5: max_reply is larger than the buffer"
+  expect mistake_in("max_reply 8\nmax_reply 8") == "6: max_reply is given twice"
+  expect mistake_in("message m") == "5: the name `m` is already used"
+  expect mistake_in("field y 1").ends_with("but found `field`")
+}
+
+test "a bad step is refused" {
+  form = "5: expected `step NAME [reads_first]: INPUT... -> OUTPUT...`"
+  expect mistake_in(each("step s a -> x", "step s: a x", "step s t: a -> x")) == form
+  expect mistake_in("step s: b -> x") == "5: no field named `b` is listed above"
+  expect mistake_in("step s: a a -> x") == "5: `a` is listed twice"
+  expect mistake_in("step s: x -> x") == "5: `x` is read before the step that writes it"
+  expect mistake_in("step s: -> a") == "5: `a` isn't a reply field"
+  expect mistake_in("step s: a ->") == "5: a step has to write a reply field"
+  expect mistake_in("step s: -> x\nstep t: -> x") == "6: `x` is written twice"
+  expect mistake_in("reply y 1\nstep s: -> x\nstep s: -> y") == "7: the name `s` is already used"
+  expect mistake_in("") == "2: no step writes `x`"
+}
