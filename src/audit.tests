@@ -1,0 +1,44 @@
+import ./samples { crossed, crossed_plan, in_buffer, in_scratch, message_from }
+
+fn check_actions(actions: [Action]) { check(crossed(), Plan { ..crossed_plan(), actions }) }
+
+test "a safe plan passes" { check(crossed(), crossed_plan()) }
+
+test "an input that's overwritten before it's saved is noticed" {
+  [save, first, second, zero] = crossed_plan().actions else panic("it has four actions")
+  expect check_actions([first, :run(0, [in_buffer(0)]), zero]) fails :input_lost
+  expect check_actions([first, save, second, zero]) fails :input_lost
+  expect check_actions([:zero(2, 1), save, first, second]) fails :input_lost
+  expect check_actions([save, first, :run(0, [in_buffer(3)]), zero]) fails :input_lost
+}
+
+test "each step has to run once, and the gaps have to be cleared" {
+  [save, first, second, zero] = crossed_plan().actions else panic("it has four actions")
+  expect check_actions([save, first, zero]) fails :wrong_steps
+  expect check_actions([save, first, second, second, zero]) fails :wrong_steps
+  expect check_actions([save, first, :run(0, []), zero]) fails :wrong_steps
+  expect check_actions([save, first, second]) fails :reply_damaged
+  expect check_actions([save, first, second, :zero(1, 2)]) fails :reply_damaged
+}
+
+test "a plan has to keep its pins and its sizes" {
+  expect check(crossed(), Plan { ..crossed_plan(), offsets: [3, 1] }) fails :pin_moved
+  expect check(crossed(), Plan { ..crossed_plan(), scratch_size: 2 }) fails :out_of_bounds
+  expect check(crossed(), Plan { ..crossed_plan(), reply_size: each(6, 8) }) fails :out_of_bounds
+}
+
+test "only a step that reads first may overwrite its own input" {
+  actions: List<Action> = [:run(0, [in_buffer(0)])]
+  plan = Plan { offsets: [0], reply_size: 2, scratch_size: 0, actions }
+  check(message_from(2, "request a 2; reply x 2; step s reads_first: a -> x"), plan)
+  expect check(message_from(2, "request a 2; reply x 2; step s: a -> x"), plan) fails :input_lost
+}
+
+test "reply fields can't overlap, or be read before they're written" {
+  message = message_from(4, "reply x 2; reply y 2; step s: -> x; step t reads_first: x -> y")
+  actions: List<Action> = [:run(0, []), :run(1, [in_buffer(0)])]
+  plan = Plan { offsets: [0, 2], reply_size: 4, scratch_size: 0, actions }
+  check(message, plan)
+  expect check(message, Plan { ..plan, offsets: [0, 1], reply_size: 3 }) fails :reply_damaged
+  expect check(message, Plan { ..plan, actions: actions.reversed() }) fails :input_lost
+}
