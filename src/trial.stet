@@ -1,0 +1,94 @@
+// Runs a plan on real bytes in one buffer, and compares the reply with one that's built in a second
+// buffer. The planner doesn't have the chip's code, so a hash of its inputs stands in for each
+// step.
+import random
+import ./audit { Flaw }
+import ./message { Message }
+import ./plan { Plan }
+
+// A wrong byte can match by chance, so one request isn't enough.
+const request_count = 4
+
+pub fn check(message: Message, plan: Plan) {
+  var rng = random.new(0)
+  for _ in 0..request_count {
+    request = rng.bytes(message.request_size())
+    if in_one_buffer(message, plan, request) != in_two_buffers(message, plan, request) {
+      fail Flaw.reply_differs
+    }
+  }
+}
+
+// Runs the steps in the order that they're listed. It uses the plan's layout, but not its actions.
+fn in_two_buffers(message: Message, plan: Plan, request: [u8]) -> List<u8> {
+  var reply = List.filled(plan.reply_size, u8(0))
+  for index, step in message.steps {
+    var stand_in = StandIn.new(index)
+    for input in step.inputs {
+      size = message.size_of(input)
+      match input {
+        :request(field) => stand_in.read(request[message.request[field].offset..][..size])
+        :reply(field) => stand_in.read(reply[plan.offsets[field]..][..size])
+      }
+    }
+
+    stand_in.write(message, plan, step.outputs, edit reply)
+  }
+
+  reply
+}
+
+fn in_one_buffer(message: Message, plan: Plan, request: [u8]) -> List<u8> {
+  var buffer = copy request, scratch = List.filled(plan.scratch_size, u8(0xa5))
+  buffer.grow_to(plan.reply_size, 0xa5)
+  for action in plan.actions {
+    match action {
+      :save(field, from, to) => {
+        size = message.request[field].size
+        match from.area {
+          :buffer => scratch[to..to + size].copy_from(buffer[from.offset..from.offset + size])
+          :scratch => scratch.copy_items(from.offset, to, size)
+        }
+      }
+      :run(index, sources) => {
+        step = message.steps[index]
+        var stand_in = StandIn.new(index)
+        if not step.reads_first { stand_in.write(message, plan, step.outputs, edit buffer) }
+        for at, source in sources {
+          area = if source.area is :buffer { buffer[..] } else { scratch[..] }
+          stand_in.read(area[source.offset..][..message.size_of(step.inputs[at])])
+        }
+
+        stand_in.write(message, plan, step.outputs, edit buffer)
+      }
+      :zero(offset, size) => buffer[offset..offset + size].fill(0)
+    }
+  }
+
+  buffer.truncate(plan.reply_size)
+  buffer
+}
+
+// Every byte that it writes depends on which step it is, and on every byte that it has read.
+type StandIn { state: u64 }
+
+fn StandIn.new(step: Size) -> StandIn { StandIn { state: u64(step) } }
+
+fn StandIn.mix(edit self, byte: u8) {
+  product = (@state +% u64(byte) +% 1) *% 0x9e37_79b9_7f4a_7c15
+  @state = product ^ (product >> 32)
+}
+
+fn StandIn.read(edit self, input: [u8]) {
+  for byte in input { @mix(byte) }
+}
+
+fn StandIn.write(self, message: Message, plan: Plan, outputs: [Size], edit buffer: [u8]) {
+  var stream = copy self
+  for field in outputs {
+    for edit byte in buffer[plan.offsets[field]..][..message.reply[field].size] {
+      stream.mix(0)
+      byte = u8.wrap(stream.state)
+    }
+  }
+}
