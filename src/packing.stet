@@ -1,0 +1,99 @@
+// Fits the reply's free fields around the pinned ones, with no regard for the request.
+import ./message { Message }
+
+pub type Problem =
+  | pin_outside(field: Size)
+  | pins_overlap(first: Size, second: Size)
+  | too_large(total: Int)
+  | no_arrangement  // The bytes add up, but the pins split them into holes of the wrong sizes.
+  | gave_up         // There may or may not be an arrangement.
+
+// A stretch of the reply that no pinned field covers.
+pub data Hole { start: Size, end: Size }
+
+// Returns the holes in order of offset.
+pub fn holes(message: Message) -> List<Hole> {
+  var pins = List<(Size, Size)>()
+  for index, field in message.reply {
+    if field.pin is some(offset) { pins.push((offset, index)) }
+  }
+
+  pins.sort()
+  var found = List<Hole>(), start: Size = 0
+  for at, (offset, field) in pins {
+    if offset < start { fail Problem.pins_overlap(pins[at - 1].1, field) }
+    if offset > start { found.push(Hole { start, end: offset }) }
+    start = offset + message.reply[field].size
+    if start > message.max_reply { fail Problem.pin_outside(field) }
+  }
+
+  if start < message.max_reply { found.push(Hole { start, end: message.max_reply }) }
+  found
+}
+
+// Returns an offset for every reply field. `budget` limits the work that's spent on backtracking.
+pub fn first_offsets(message: Message, reply_holes: [Hole], budget: Int) -> List<Size> {
+  total = message.reply.sum(field => Int(field.size))
+  if total > message.max_reply { fail Problem.too_large(total) }
+
+  largest_first = free_fields(message).sorted_by(field => -message.reply[field].size)
+  sizes = largest_first.map(field => Int(message.reply[field].size))
+  chosen = choose_holes(sizes, reply_holes.map(hole => hole.end - hole.start), budget)
+  var hole_of = List.filled(message.reply.size, 0)
+  for at, field in largest_first { hole_of[field] = chosen[at] }
+
+  // Within a hole, the fields keep the order that they're listed in.
+  var next_offset = reply_holes.map(hole => hole.start), offsets = List<Size>()
+  for index, field in message.reply {
+    if field.pin is some(offset) {
+      offsets.push(offset)
+    } else {
+      offsets.push(next_offset[hole_of[index]])
+      next_offset[hole_of[index]] += field.size
+    }
+  }
+
+  offsets
+}
+
+pub fn free_fields(message: Message) -> List<Size> {
+  var fields = List<Size>()
+  for index, field in message.reply {
+    if field.pin is none { fields.push(index) }
+  }
+
+  fields
+}
+
+// Bin packing, by first fit with backtracking. The sizes are in descending order.
+fn choose_holes(sizes: [Int], take rooms: List<Int>, budget: Int) -> List<Int> {
+  var chosen = List<Int>(), first_to_try = 0, work = 0
+
+  // Each is a number of items placed and the sorted room that they left, in which the rest can't
+  // fit.
+  var dead_ends = Set<(Int, List<Int>)>()
+  while chosen.size < sizes.size {
+    item = chosen.size
+    is_known_dead = not dead_ends.is_empty() and dead_ends.has((item, rooms.sorted()))
+    if not is_known_dead
+        and rooms[first_to_try..].find_where(room => room >= sizes[item]) is some(at) {
+      hole = first_to_try + at
+      rooms[hole] -= sizes[item]
+      chosen.push(hole)
+
+      // Equal items are interchangeable, so they only have to go into the holes in order.
+      first_to_try = if sizes.get(item + 1) == sizes[item] { hole } else { 0 }
+    } else {
+      previous = chosen.pop() else fail Problem.no_arrangement
+
+      // An item that follows an equal one hasn't tried the earlier holes, so it shows nothing.
+      if sizes[item - 1] != sizes[item] { dead_ends.add((item, rooms.sorted())) }
+      rooms[previous] += sizes[item - 1]
+      first_to_try = previous + 1
+      work += 2 * rooms.size + 16
+      if work > budget { fail Problem.gave_up }
+    }
+  }
+
+  chosen
+}
