@@ -50,3 +50,18 @@ pub fn Message.size_of(self, id: FieldId) -> Length {
     :reply(field) => @reply[field].size
   }
 }
+
+// Returns the range of request fields that share a byte with `start..start + size`.
+pub fn Message.request_under(self, start: Int, size: Int) -> (Int, Int) {
+  first = @request.partition_point(field => field.end() <= start)
+  var past = first
+  while past < @request.size and @request[past].offset < start + size { past += 1 }
+  (first, past)
+}
+
+// A reply ends where its last field does.
+pub fn Message.reply_size(self, offsets: [Size]) -> Size {
+  var end: Size = 0
+  for index, field in @reply { end = max(end, offsets[index] + field.size) }
+  end
+}
