@@ -1,0 +1,97 @@
+// These tests run the real main on a simulated machine.
+import server/scenarios { CommandResult, run_command }
+
+const reader: [u8] = embed "../examples/reader.txt"
+
+fn with_tool(scene: fn()) {
+  scenarios.run(main, autostart: false, files: [("reader.txt", reader.utf8_lossy())], scene)
+}
+
+fn run_lines(lines: Str) -> CommandResult {
+  run_command("--effort 1", input: lines.replace(";", "\n"))
+}
+
+fn refusal(exit_code: u8, text: Str) -> CommandResult {
+  CommandResult { exit_code, stderr: "replyplan: {text}\n" }
+}
+
+test "it prints the layout, the work and the scratch size" with scenarios {
+  input = """
+    buffer 7
+    message swap
+      request a 3; request b 4; reply x 4 at 3; reply y 2 at 0
+      step t: b -> y; step s: a -> x
+    message ping
+      reply status 1; step accept: -> status
+    """
+  expected = """
+    message swap
+      reply: 7 bytes
+        y buffer[0..2] pinned
+        x buffer[3..7] pinned
+      scratch: 3 bytes, the least found
+      work:
+        save a: buffer[0..3] -> scratch[0..3]
+        run  t: b buffer[3..7] -> y buffer[0..2]
+        run  s: a scratch[0..3] -> x buffer[3..7]
+        zero buffer[2..3]
+      checked: no input is lost, and the reply matches a run with two buffers
+
+    message ping
+      reply: 1 byte
+        status buffer[0..1]
+      scratch: 0 bytes, the least possible
+      work:
+        run  accept: -> status buffer[0..1]
+      checked: no input is lost, and the reply matches a run with two buffers
+
+    scratch to reserve: 3 bytes
+
+    """
+  with_tool(() => {
+    expect run_lines(input) == CommandResult { stdout: expected }
+  })
+}
+
+test "it plans the example" with scenarios {
+  with_tool(() => {
+    expect run_command("reader.txt --effort 1").stdout.contains("scratch to reserve")
+  })
+}
+
+test "it says why a reply doesn't fit, and prints no plan" with scenarios {
+  (fields, reason) = each(
+    ("reply x 2 at 7; reply y 1", "`x` is pinned past the 8 bytes that the reply may take"),
+    ("reply x 2 at 0; reply y 1 at 1", "`x` and `y` are pinned over each other"),
+    (
+      "max_reply 4; reply x 2; reply y 3",
+      "its fields add up to 5 bytes, which is more than the 4 bytes that the reply may take",
+    ),
+    (
+      "reply x 1 at 4; reply y 5",
+      "its free fields can't be fitted around the pinned ones in the 8 bytes that the reply may take",
+    ),
+  )
+  with_tool(() => {
+    expect run_lines("buffer 8; message fine; message m; {fields}; step s: -> x y")
+      == refusal(1, "message m: {reason}")
+  })
+}
+
+test "giving up isn't reported as not fitting" with scenarios {
+  var input = "buffer 10101; message m; reply pin 1 at 5051; step s: -> pin"
+  for index in 1..=100 {
+    input.add("; reply f{index} {2 * index}; step s{index}: -> f{index}")
+  }
+
+  reason = "gave up fitting its free fields around the pinned ones; try a higher --effort"
+  with_tool(() => { expect run_lines(input) == refusal(4, "message m: {reason}") })
+}
+
+test "bad input is refused" with scenarios {
+  with_tool(() => {
+    expect run_lines("buffer 8; message") == refusal(2, "line 2: expected `message NAME`")
+    expect run_command("x") == refusal(2, "\"x\": no such file or folder")
+    expect run_command("--effort 0").exit_code == 2
+  })
+}
