@@ -1,4 +1,5 @@
 // Messages and plans that several modules' tests share.
+import random
 import ./message { Message }
 import ./parse
 import ./plan { Place, Plan }
@@ -30,4 +31,45 @@ pub fn crossed_plan() -> Plan {
       :zero(2, 1),
     ],
   }
+}
+
+// Makes a message whose fields have 1 to `max_size` bytes, in a buffer with little room to spare.
+// Its pins may clash, so it may have no plan.
+pub fn random_message(seed: u64, max_fields: Int, max_size: Int) -> Message {
+  var rng = random.new(seed), lines = "", request_size = 0
+  request_count = rng.between(0, max_fields)
+  for index in 0..request_count {
+    (gap, size) = (Int(rng.chance(0.1)), rng.between(1, max_size))
+    lines.add("request in{index} {size} at {request_size + gap};")
+    request_size += gap + size
+  }
+
+  sizes = List.filled_by(rng.between(1, max_fields), _ => rng.between(1, max_size))
+  max_reply = sizes.sum() + rng.below(max_size)
+  lines.add("max_reply {max_reply};")
+  pin_chance = if rng.chance(0.2) { 1.0 } else { 0.2 }
+  var next_pin = 0
+  for index, size in sizes {
+    next_pin += Int(rng.chance(0.1))
+    lines.add(
+      "reply out{index} {size}{if rng.chance(pin_chance) { " at {next_pin}" } else { "" }};"
+    )
+    next_pin += size - Int(rng.chance(0.02))
+  }
+
+  var outputs = List.filled_by(sizes.size, index => "out{index}"), written = 0
+  rng.shuffle(edit outputs)
+  while written < outputs.size {
+    lines.add("step s{written}{if rng.chance(0.3) { " reads_first" } else { "" }}:")
+    for index in 0..request_count {
+      if rng.below(request_count + 1) < 2 { lines.add(" in{index}") }
+    }
+
+    if written > 0 and rng.chance(0.3) { lines.add(" {outputs[rng.below(written)]}") }
+    count = if written + 1 < outputs.size and rng.chance(0.2) { 2 } else { 1 }
+    lines.add(" -> {outputs[written..written + count].join(" ")};")
+    written += count
+  }
+
+  message_from(max(request_size, max_reply) + rng.below(2), lines)
 }
