@@ -65,3 +65,14 @@ pub fn Message.reply_size(self, offsets: [Size]) -> Size {
   for index, field in @reply { end = max(end, offsets[index] + field.size) }
   end
 }
+
+// No layout is shorter than this, though there may be none that's this short.
+pub fn Message.shortest_reply(self) -> Int {
+  var total = 0, pinned_end = 0
+  for field in @reply {
+    total += field.size
+    if field.pin is some(offset) { pinned_end = max(pinned_end, offset + field.size) }
+  }
+
+  max(total, pinned_end)
+}

@@ -73,3 +73,29 @@ pub fn random_message(seed: u64, max_fields: Int, max_size: Int) -> Message {
 
   message_from(max(request_size, max_reply) + rng.below(2), lines)
 }
+
+// Makes a message that's known to have a plan with no scratch and no gaps, in a full buffer. It
+// chooses that plan first, and then lets each step read only fields that are still intact.
+pub fn solvable_message(seed: u64, field_count: Int) -> Message {
+  var rng = random.new(seed), lines = ""
+  request = List.filled_by(field_count, _ => rng.between(1, 12))
+  var reply = copy request, owners = List<Int>()
+  rng.shuffle(edit reply)
+  for index, size in request {
+    lines.add("request in{index} {size};")
+    owners.grow_by(size, index)
+  }
+
+  var order = List.filled_by(field_count, index => index), steps = List<Text>()
+  var intact = copy order
+  rng.shuffle(edit order)
+  for field in order {
+    overwritten = owners[reply[..field].sum()..][..reply[field]]
+    intact.retain(input => not overwritten.has(input))
+    inputs = rng.sample(intact, min(3, intact.size)).map(input => "in{input}").join(" ")
+    steps.push("reply out{field} {reply[field]}; step s{field}: {inputs} -> out{field};")
+  }
+
+  rng.shuffle(edit steps)
+  message_from(owners.size, lines + steps.join(""))
+}

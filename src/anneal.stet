@@ -1,0 +1,126 @@
+// Improves a layout and a step order together, by simulated annealing. It finds good plans for
+// messages of any size, but can't tell whether a better one exists.
+import random { Rng }
+import ./graph { Graph }
+import ./layout { Layout }
+import ./message { Message }
+import ./packing { Hole }
+import ./schedule { Scheduler, Score }
+
+// Several short rounds escape a bad start more often than one long round does.
+const round_count = 4
+
+// A reply byte weighs little beside a scratch byte, so the reply shrinks as a round ends. The bytes
+// saved show progress when the peak doesn't move.
+const saved_weight = 0.3
+const reply_weight = 0.03
+const last_temperature = 0.01
+
+pub data Solution { offsets: List<Size>, order: List<Size>, score: Score }
+
+type State { layout: Layout, priority: List<Size>, score: Score }
+
+// `offsets` is any layout that fits, and `budget` limits the work.
+pub fn search(
+  message: Message,
+  graph: Graph,
+  holes: [Hole],
+  take offsets: List<Size>,
+  budget: Int,
+) -> Solution {
+  var scheduler = Scheduler.new(message), rng = random.new(0)
+  priority = List<Size>.filled_by(message.steps.size, step => step)
+  score = scheduler.run(message, graph, offsets, priority)
+  var best = Solution { offsets, order: scheduler.order, score }
+  var current = State { layout: Layout.new(message, holes, offsets), priority, score }
+  var proposal = copy current
+
+  ideal = Score { scratch: 0, reply_size: message.shortest_reply(), bytes_saved: 0 }
+  round_length = budget / (round_count * work_per_try(message))
+  first_temperature = 0.3 * F64(message.request_size() + 1) / F64(message.request.size + 1)
+  cooling = (last_temperature / first_temperature).pow(1.0 / F64(round_length))
+  for _ in 0..round_count {
+    var temperature = first_temperature
+    for _ in 0..round_length {
+      if best.score == ideal { return best }
+      temperature *= cooling
+      proposal.copy_from(current)
+      if not proposal.perturb(message, graph, holes, edit rng) { continue }
+      proposal.layout.write_offsets(edit offsets)
+      proposal.score = scheduler.run(message, graph, offsets, proposal.priority)
+      if proposal.score < best.score {
+        best = Solution { offsets, order: scheduler.order, score: proposal.score }
+      }
+
+      rise = energy(proposal.score) - energy(current.score)
+      if rise <= 0.0 or rng.chance((-rise / temperature).exp()) {
+        swap(edit current, edit proposal)
+      }
+    }
+  }
+
+  best
+}
+
+fn work_per_try(message: Message) -> Int {
+  1 + message.request.size + message.reply.size + message.steps.sum(step => 1 + step.inputs.size)
+}
+
+fn energy(score: Score) -> F64 {
+  F64(score.scratch) + saved_weight * F64(score.bytes_saved) + reply_weight * F64(score.reply_size)
+}
+
+fn State.copy_from(edit self, other: State) {
+  @layout.copy_from(other.layout)
+  @priority.copy_from(other.priority)
+  @score = other.score
+}
+
+// Makes a random change, and returns false if the fields no longer fit.
+fn State.perturb(edit self, message: Message, graph: Graph, holes: [Hole], edit rng: Rng) -> Bool {
+  count = @layout.free_count()
+  if count == 0 or (@score.scratch > 0 and rng.below(5) == 0) {
+    @reprioritize(graph, edit rng)
+    return true
+  }
+
+  // Between full holes, fields of different sizes can only trade places several at a time.
+  loop {
+    if rng.below(2) == 0 {
+      @layout.exchange(rng.below(count), rng.below(count))
+    } else {
+      edge = random_edge(message, edit rng)
+      @layout.relocate(holes, rng.below(count), edge, ends_there: rng.below(2) == 0)
+    }
+
+    if rng.below(4) != 0 { break }
+  }
+
+  limit = match rng.below(4) {
+    0 => Int(message.max_reply)
+    1 => @score.reply_size - 1
+    else => @score.reply_size
+  }
+
+  @layout.settle(holes, limit)
+}
+
+// What a field overwrites changes only at the edges of request fields, so most moves aim for one.
+fn random_edge(message: Message, edit rng: Rng) -> Int {
+  pick = rng.below(message.request.size + 1)
+  field = message.request.get(pick) else return rng.between(0, message.max_reply)
+  if rng.below(2) == 0 { field.offset } else { field.end() }
+}
+
+// Moves a step toward a random position, but not past a step that it needs or feeds.
+fn State.reprioritize(edit self, graph: Graph, edit rng: Rng) {
+  var at = rng.below(@priority.size)
+  target = rng.below(@priority.size)
+  node = graph.nodes[@priority[at]]
+  while at != target {
+    (next, barriers) = if target < at { (at - 1, node.needs[..]) } else { (at + 1, node.feeds[..]) }
+    if barriers.has(@priority[next]) { break }
+    @priority.swap(at, next)
+    at = next
+  }
+}

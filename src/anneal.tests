@@ -1,0 +1,30 @@
+import ./assemble
+import ./audit
+import ./packing
+import ./samples { crossed, message_from, random_message, solvable_message }
+
+fn improve(message: Message, budget: Int) -> Solution {
+  holes = packing.holes(message)
+  search(message, Graph.new(message), holes, packing.first_offsets(message, holes, budget), budget)
+}
+
+test "it finds the order that saves the smaller field" {
+  expect improve(crossed(), 1000).score.scratch == 3
+}
+
+test "it leaves a gap if that avoids a save, but no larger than it has to be" {
+  message = message_from(9, "request a 3; reply x 2; step s: a -> x")
+  expect improve(message, 10_000).offsets == [3]
+}
+
+test "it finds a hidden plan with no scratch" {
+  expect improve(solvable_message(each(1, 2, 3), 10), 2_000_000).score.scratch == 0
+}
+
+test "its score is that of a safe plan" (seed: u64) {
+  message = random_message(seed, 12, 6)
+  solution = improve(message, 10_000) catch _ { return }
+  plan = assemble.plan(message, solution.offsets, solution.order)
+  audit.check(message, plan)
+  expect (plan.scratch_size, plan.reply_size) == (solution.score.scratch, solution.score.reply_size)
+}
