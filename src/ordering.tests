@@ -1,0 +1,28 @@
+import ./assemble
+import ./audit
+import ./model
+import ./packing
+import ./samples { random_message }
+
+test "it finds an order just when the limit allows one" (seed: u64) {
+  message = random_message(seed, 5, 4)
+  offsets = packing.first_offsets(message, packing.holes(message), 1_000_000) catch _ { return }
+  graph = Graph.new(message)
+  var search = OrderSearch.new(message, graph, 1_000_000)
+  for index, field in message.reply {
+    (first, past) = message.request_under(offsets[index], field.size)
+    for under in first..past { search.overwrites[graph.writers[index]] |= bit(under) }
+  }
+
+  least = model.least_scratch(message, offsets.map(offset => Int(offset)))
+  expect not search.find(least - 1) and search.find(least)
+  plan = assemble.plan(message, offsets, search.order)
+  audit.check(message, plan)
+  expect plan.scratch_size == least
+}
+
+test "it stops when its budget is spent" {
+  message = random_message(1, 5, 4)
+  var search = OrderSearch.new(message, Graph.new(message), 0)
+  expect search.find(0) fails OutOfWork {}
+}
