@@ -29,7 +29,7 @@ test "it prints the layout, the work and the scratch size" with scenarios {
       reply: 7 bytes
         y buffer[0..2] pinned
         x buffer[3..7] pinned
-      scratch: 3 bytes, the least found
+      scratch: 3 bytes, the least possible
       work:
         save a: buffer[0..3] -> scratch[0..3]
         run  t: b buffer[3..7] -> y buffer[0..2]

@@ -56,3 +56,36 @@ pub fn least_scratch(message: Message, offsets: [Int]) -> Int {
   all_orders(message).map(order => scratch_for(message, offsets, order)).min()
     else panic("the listed order is one")
 }
+
+fn all_layouts(message: Message) -> List<List<Int>> {
+  var layouts: List<List<Int>> = [[]]
+  for index, field in message.reply {
+    var longer = List<List<Int>>()
+    for layout in layouts {
+      for offset in 0..message.max_reply {
+        if offset + field.size > message.max_reply { continue }
+        if field.pin is some(pin) and pin != offset { continue }
+        is_clear = List.filled_by(index, other => other).all(other => {
+          not overlap(offset, field.size, layout[other], message.reply[other].size)
+        })
+
+        if is_clear { longer.push(layout + [offset]) }
+      }
+    }
+
+    layouts = longer
+  }
+
+  layouts
+}
+
+// Returns the least scratch and the shortest reply that goes with it, or none if nothing fits.
+pub fn best_sizes(message: Message) -> (Int, Int)? {
+  all_layouts(message)
+    .map(layout => {
+      var end = 0
+      for index, field in message.reply { end = max(end, layout[index] + field.size) }
+      (least_scratch(message, layout), end)
+    })
+    .min()
+}

@@ -1,0 +1,36 @@
+import ./anneal
+import ./assemble
+import ./audit
+import ./model
+import ./packing
+import ./samples { random_message, solvable_message }
+
+// Starts from the first layout that fits, so that annealing can't hide a layout that's skipped.
+fn search_alone(message: Message, budget: Int) -> (Solution, Bool) {
+  holes = packing.holes(message)
+  graph = Graph.new(message)
+  first = anneal.search(message, graph, holes, packing.first_offsets(message, holes, 10_000), 0)
+  search(message, graph, holes, first, budget)
+}
+
+test "it agrees with trying every offset and every order" (seed: u64) {
+  message = random_message(seed, 4, 4)
+  expected = model.best_sizes(message)
+  (best, is_finished) = search_alone(message, 10_000_000) catch problem {
+    expect expected is none and problem is not :gave_up
+    return
+  }
+
+  plan = assemble.plan(message, best.offsets, best.order)
+  audit.check(message, plan)
+  expect is_finished and expected == (Int(plan.scratch_size), Int(plan.reply_size))
+}
+
+test "it finds a hidden plan with no scratch" {
+  (best, is_finished) = search_alone(solvable_message(each(1, 2, 3), 8), 10_000_000)
+  expect is_finished and best.score.scratch == 0
+}
+
+test "it says when it didn't finish, even at the size where its masks run out" {
+  expect not search_alone(solvable_message(1, each(8, 64, 65)), 100).1
+}
