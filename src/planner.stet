@@ -11,7 +11,6 @@ import ./trial
 
 // The searches count their work and don't watch the clock, so a file always gives the same plan.
 const packing_budget = 200_000
-const annealing_budget = 300_000
 const exhaustive_budget = 1_000_000
 
 pub type Effort = Int where 1 <= it <= 1_000_000
@@ -26,10 +25,13 @@ pub fn plan_message(message: Message, effort: Effort) -> CheckedPlan {
   holes = packing.holes(message)
   offsets = packing.first_offsets(message, holes, effort * packing_budget)
   graph = Graph.new(message)
-  good = anneal.search(message, graph, holes, offsets, effort * annealing_budget)
+  good = anneal.search(message, graph, holes, offsets, effort * annealing_budget(message))
   (best, is_finished) = exhaust.search(message, graph, holes, good, effort * exhaustive_budget)
   plan = assemble.plan(message, best.offsets, best.order)
   audit.check(message, plan)
   trial.check(message, plan)
   CheckedPlan { message, plan, is_least_scratch: is_finished or plan.scratch_size == 0 }
 }
+
+// A reply with few fields has few layouts, and the exhaustive search will cover them anyway.
+fn annealing_budget(message: Message) -> Int { 15 * min(message.reply.size, 12).pow(4) }
