@@ -1,0 +1,110 @@
+// Follows the printed plan as an engineer would, and knows nothing about it but its text.
+import ./planner
+import ./samples { message_from, random_message }
+
+// Each byte holds a label, such as "amount 2".
+type Chip { areas: Map<Text, List<Text>> }
+
+data Span { area: Text, start: Int, end: Int }
+
+fn read_span(word: Str) -> Span {
+  (area, some(range)) = word.trim_suffix("]").cut('[') else panic("no [ in {word}")
+  (start, some(end)) = range.cut_text("..") else panic("no .. in {word}")
+  Span { area, start: start.to_int() else panic("{word}"), end: end.to_int() else panic("{word}") }
+}
+
+// Reads words such as `amount buffer[2..8] nonce scratch[0..4]`.
+fn read_fields(text: Str) -> List<(Text, Span)> {
+  words = text.words().list()
+  List.filled_by(words.size / 2, at => ("{words[2 * at]}", read_span(words[2 * at + 1])))
+}
+
+fn labels(name: Str, size: Int) -> List<Text> { List.filled_by(size, at => "{name} {at}") }
+
+fn Chip.read(self, span: Span) -> List<Text> { copy @areas[span.area][span.start..span.end] }
+
+fn Chip.write(edit self, span: Span, bytes: [Text]) {
+  expect bytes.size == span.end - span.start
+  for at, byte in bytes { @areas[span.area][span.start + at] = byte }
+}
+
+fn Chip.run_step(edit self, message: Message, name: Str, operands: Str) {
+  step = message.steps.first_where(each => each.name == name) else panic("no step {name}")
+  (reads, some(writes)) = operands.cut_text("->") else panic("no -> in {operands}")
+  (inputs, outputs) = (read_fields(reads), read_fields(writes))
+  expect inputs.size == step.inputs.size
+  if not step.reads_first {
+    for (_, span) in outputs { @write(span, labels("partial", span.end - span.start)) }
+  }
+
+  for at, id in step.inputs {
+    expect @read(inputs[at].1) == labels(message.name_of(id), message.size_of(id))
+  }
+
+  for (field, span) in outputs { @write(span, labels(field, span.end - span.start)) }
+}
+
+fn follow(message: Message, text: Str) {
+  var chip = Chip { areas: Map() }, expected = List<Text>(), placed = 0, just_saved = List<Span>()
+  chip.areas["buffer"] = labels("junk", message.buffer_size)
+  for field in message.request {
+    chip.write(
+      Span { area: "buffer", start: field.offset, end: field.end() },
+      labels(field.name, field.size),
+    )
+  }
+
+  for line in text.lines() {
+    match line.words().list() {
+      ["reply:", size, _] => expected = List.filled(size.to_int() else panic("{line}"), "0")
+      ["scratch:", size, ..] =>
+        chip.areas["scratch"] = labels("junk", size.to_int() else panic("{line}"))
+      ["save" | "move", _, from, "->", to] => {
+        chip.write(read_span(to), chip.read(read_span(from)))
+        if from.starts_with("buffer") { just_saved.push(read_span(from)) }
+      }
+      ["run", name, ..] => {
+        // A field is saved only if the very next step overwrites it.
+        before = just_saved.map(span => chip.read(span))
+        chip.run_step(message, name.trim_suffix(":"), line.cut(':').1 else panic("{line}"))
+        for at, span in just_saved { expect chip.read(span) != before[at] }
+        just_saved.clear()
+      }
+      ["zero", word] => {
+        span = read_span(word)
+        chip.write(span, List.filled(span.end - span.start, "0"))
+      }
+      [name, word, ..] if word.starts_with("buffer") => {
+        field = message.reply.first_where(each => each.name == name) else panic("no field {name}")
+        start = read_span(word).start
+        if field.pin is some(pin) { expect start == pin }
+        for at, label in labels(name, field.size) {
+          expect replace(edit expected[start + at], label) == "0"
+        }
+
+        placed += 1
+      }
+      else => {}
+    }
+  }
+
+  expect placed == message.reply.size and expected.size <= message.max_reply
+  expect chip.areas["buffer"][..expected.size] == expected
+}
+
+test "the printed plan builds the reply within the printed sizes" (seed: u64) {
+  message = random_message(seed, 8, 6)
+  checked = planner.plan_message(message, 1) catch Problem(_) { return }
+  follow(message, plans([checked]))
+}
+
+test "so does one that moves a field within scratch" {
+  message = message_from(8, """
+    request a 2; request b 2; request c 3
+    reply x 2 at 0; reply y 2 at 2; reply z 3 at 4; reply w 1 at 7
+    step s: -> x; step t: b x -> y; step u: a y -> w; step v: b c w -> z
+    """)
+  text = plans([planner.plan_message(message, 1)])
+  expect text.contains("move b: scratch[2..4] -> scratch[0..2]")
+  follow(message, text)
+}

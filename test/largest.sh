@@ -1,0 +1,46 @@
+#!/bin/sh
+# Runs the built program, $PROGRAM, on the largest buffer and on messages with very many fields.
+set -eu
+
+# Plans the messages on standard input, and checks how much scratch they need.
+expect_scratch() {
+  "$PROGRAM" > plan
+  tail -n 1 plan > last
+  grep -qx "scratch to reserve: $1" last || { echo "expected $1, but got: $(cat last)"; exit 1; }
+}
+
+# One field fills the largest buffer, and has to be saved whole.
+expect_scratch '1048576 bytes' <<END
+buffer 1048576
+message whole
+request all 1048576
+reply result 1048576
+step transform: all -> result
+END
+
+# Each field is pinned one place to the right of its input, so the steps have to run backward. When
+# the last one wraps around to the front, a single field has to be saved.
+shifted() {
+  awk -v count=65535 -v places="$1" 'BEGIN {
+    print "buffer 1048576\nmessage shift"
+    for (i = 0; i < count; i++) {
+      print "request in" i, 16
+      print "reply out" i, 16, "at", 16 * ((i + 1) % places)
+      print "step copy" i ": in" i, "-> out" i
+    }
+  }'
+}
+
+shifted 65536 | expect_scratch '0 bytes'
+shifted 65535 | expect_scratch '16 bytes'
+
+# Nothing is pinned, and the fields' sizes and inputs are mixed. A second run prints the same plan.
+awk 'BEGIN {
+  print "buffer 260\nmessage mixed"
+  for (i = 0; i < 40; i++) print "request in" i, 1 + i * 7 % 11 "\nreply out" i, 1 + i * 5 % 11
+  for (i = 0; i < 40; i++) print "step s" i ": in" i, "in" (i * 3 + 1) % 40, "-> out" i
+}' > mixed
+"$PROGRAM" mixed > first
+"$PROGRAM" mixed > second
+grep -q '^  checked: ' first
+cmp first second
