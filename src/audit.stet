@@ -1,7 +1,8 @@
 // Follows a plan byte by byte, and tracks whose byte is at each address instead of its value. So a
 // plan that passes is safe for every request, whatever the steps compute.
 import ./message { FieldId, Message }
-import ./plan { Action, Place, Plan }
+import ./plan { Action, Area, Place, Plan }
+import ./rules
 
 pub table Flaw  | description: Str {
   pin_moved     | "a pinned field has moved"
@@ -17,12 +18,43 @@ type Content = junk | zero | byte_of(FieldId, index: Int)
 // The scratch space has exactly the size that the plan reports.
 type Memory { buffer: List<Content>, scratch: List<Content> }
 
+// A cell that's labeled as a request byte really has that byte.
+spec fn is_true(
+  message: Message,
+  plan: Plan,
+  done: [Action],
+  area: Area,
+  cells: [Content],
+) -> Bool {
+  every address, content in cells {
+    if content is :byte_of(:request(field), index) {
+      field < message.request.size
+        and rules.origin(message, plan, done, area, address)
+          == message.request[field].offset + index
+    }
+  }
+}
+
+spec fn Memory.follows(self, message: Message, plan: Plan, done: [Action]) -> Bool {
+  @scratch.size == plan.scratch_size
+    and is_true(message, plan, done, :buffer, @buffer)
+    and is_true(message, plan, done, :scratch, @scratch)
+}
+
 pub fn check(message: Message, plan: Plan) {
+  claim if succeeds { rules.is_safe(message, plan) }
+
   check_layout(message, plan)
   var memory = Memory.holding_request(message, plan)
   var has_run = List.filled(message.steps.size, false)
-  for action in plan.actions {
-    memory.perform(message, plan, action)
+  for at, action in plan.actions {
+    invariant memory.follows(message, plan, plan.actions[..at])
+    invariant every earlier in 0..at {
+      rules.stays_in_scratch(message, plan, plan.actions[earlier])
+        and rules.loses_no_input(message, plan, plan.actions[..earlier], plan.actions[earlier])
+    }
+
+    memory.perform(message, plan, at)
     if action is :run(step, _) {
       if has_run[step] { fail Flaw.wrong_steps }
       has_run[step] = true
@@ -34,6 +66,10 @@ pub fn check(message: Message, plan: Plan) {
 }
 
 fn check_layout(message: Message, plan: Plan) {
+  claim if succeeds {
+    rules.keeps_pins(message, plan) and rules.fits_reply(message, plan)
+  }
+
   if plan.reply_size > message.max_reply { fail Flaw.out_of_bounds }
   if plan.offsets.size != message.reply.size { fail Flaw.out_of_bounds }
   for index, field in message.reply {
@@ -43,20 +79,28 @@ fn check_layout(message: Message, plan: Plan) {
 }
 
 fn Memory.holding_request(message: Message, plan: Plan) -> Memory {
-  var memory = Memory {
-    buffer: List.filled(max(message.request_size(), plan.reply_size), Content.junk),
-    scratch: List.filled(plan.scratch_size, Content.junk),
-  }
+  claim if succeeds { result.follows(message, plan, plan.actions[..0]) }
 
+  var buffer = List.filled(max(message.request_size(), plan.reply_size), Content.junk)
   for index, field in message.request {
-    write(edit memory.buffer, field.offset, field.size, :request(index))
+    invariant is_true(message, plan, plan.actions[..0], :buffer, buffer)
+
+    write(edit buffer, field.offset, field.size, :request(index))
   }
 
-  memory
+  Memory { buffer, scratch: List.filled(plan.scratch_size, Content.junk) }
 }
 
-fn Memory.perform(edit self, message: Message, plan: Plan, action: Action) {
-  match action {
+fn Memory.perform(edit self, message: Message, plan: Plan, at: Size) {
+  require at < plan.actions.size
+  proved require @follows(message, plan, plan.actions[..at])
+  claim if succeeds { @follows(message, plan, plan.actions[..at + 1]) }
+  claim if succeeds { rules.stays_in_scratch(message, plan, plan.actions[at]) }
+  claim if succeeds {
+    rules.loses_no_input(message, plan, plan.actions[..at], plan.actions[at])
+  }
+
+  match plan.actions[at] {
     :save(field, from, to) => {
       @read(message, from, :request(field))
       write(edit @scratch, to, message.request[field].size, :request(field))
@@ -66,9 +110,18 @@ fn Memory.perform(edit self, message: Message, plan: Plan, action: Action) {
       if sources.size != step.inputs.size { fail Flaw.wrong_steps }
 
       // Unless it reads first, a step may have written all of its results before its first read.
-      if not step.reads_first { @write_outputs(message, plan, step.outputs) }
-      for at, input in step.inputs { @read(message, sources[at], input) }
-      if step.reads_first { @write_outputs(message, plan, step.outputs) }
+      if not step.reads_first { write_outputs(edit @buffer, message, plan, index) }
+      for position, input in step.inputs {
+        invariant every earlier in 0..position {
+          if step.inputs[earlier] is :request(field) {
+            rules.is_intact(message, plan, plan.actions[..at], index, field, sources[earlier])
+          }
+        }
+
+        @read(message, sources[position], input)
+      }
+
+      if step.reads_first { write_outputs(edit @buffer, message, plan, index) }
     }
     :zero(offset, size) => {
       if offset + size > plan.reply_size { fail Flaw.out_of_bounds }
@@ -77,39 +130,70 @@ fn Memory.perform(edit self, message: Message, plan: Plan, action: Action) {
   }
 }
 
-fn Memory.write_outputs(edit self, message: Message, plan: Plan, outputs: [Size]) {
-  for field in outputs {
-    write(edit @buffer, plan.offsets[field], message.reply[field].size, :reply(field))
+fn write_outputs(edit buffer: [Content], message: Message, plan: Plan, step: Size) {
+  claim if succeeds {
+    every address, content in buffer {
+      if content is :byte_of(:request(_), _) {
+        content == (old buffer)[address] and not rules.is_written(message, plan, step, address)
+      }
+    }
+  }
+
+  outputs = message.steps[step].outputs
+  for at, field in outputs {
+    invariant every address, content in buffer {
+      if content is :byte_of(:request(_), _) {
+        content == (old buffer)[address]
+          and every earlier in 0..at { not rules.covers(message, plan, outputs[earlier], address) }
+      }
+    }
+
+    write(edit buffer, plan.offsets[field], message.reply[field].size, :reply(field))
   }
 }
 
 fn Memory.read(self, message: Message, place: Place, id: FieldId) {
   cells = if place.area is :buffer { @buffer } else { @scratch }
-  size = message.size_of(id)
-  if place.offset + size > cells.size { fail Flaw.out_of_bounds }
-  if not holds(cells[place.offset..place.offset + size], id) { fail Flaw.input_lost }
+  if not holds(cells, place.offset, message.size_of(id), id) { fail Flaw.input_lost }
 }
 
 fn Memory.check_reply(self, message: Message, plan: Plan) {
   reply = @buffer[..plan.reply_size]
   for index, field in message.reply {
-    offset = plan.offsets[index]
-    if not holds(reply[offset..offset + field.size], :reply(index)) { fail Flaw.reply_damaged }
+    if not holds(reply, plan.offsets[index], field.size, :reply(index)) { fail Flaw.reply_damaged }
   }
 
   padding = plan.reply_size - message.reply.sum(field => Int(field.size))
   if reply.count(content => content is :zero) != padding { fail Flaw.reply_damaged }
 }
 
-fn holds(cells: [Content], id: FieldId) -> Bool {
-  for index, content in cells {
-    if content != :byte_of(id, index) { return false }
+fn holds(cells: [Content], offset: Size, size: Size, id: FieldId) -> Bool {
+  claim if succeeds and result {
+    offset + size <= cells.size and every address in offset..offset + size {
+      cells[address] == :byte_of(id, address - offset)
+    }
+  }
+
+  if offset + size > cells.size { fail Flaw.out_of_bounds }
+  for address in offset..offset + size {
+    if cells[address] != :byte_of(id, address - offset) { return false }
   }
 
   true
 }
 
 fn write(edit cells: [Content], offset: Size, size: Size, id: FieldId) {
+  claim if succeeds {
+    offset + size <= cells.size and every address, content in cells {
+      content
+        == if offset <= address < offset + size {
+          :byte_of(id, address - offset)
+        } else {
+          (old cells)[address]
+        }
+    }
+  }
+
   if offset + size > cells.size { fail Flaw.out_of_bounds }
-  for index in 0..size { cells[offset + index] = :byte_of(id, index) }
+  for address in offset..offset + size { cells[address] = :byte_of(id, address - offset) }
 }

@@ -7,6 +7,7 @@ import ./graph { Graph }
 import ./message { Message }
 import ./packing
 import ./plan { Plan }
+import ./rules
 import ./trial
 
 // The searches count their work and don't watch the clock, so a file always gives the same plan.
@@ -20,8 +21,11 @@ pub type CheckedPlan {
   pub readonly plan: Plan,
   pub readonly is_least_scratch: Bool,  // It's known that no plan needs less.
 }
+  claim rules.is_safe(@message, @plan)
 
 pub fn plan_message(message: Message, effort: Effort) -> CheckedPlan {
+  claim if succeeds { result.message == message }
+
   holes = packing.holes(message)
   offsets = packing.first_offsets(message, holes, effort * packing_budget)
   graph = Graph.new(message)
