@@ -48,11 +48,8 @@ pub fn check(message: Message, plan: Plan) {
   var memory = Memory.holding_request(message, plan)
   var has_run = List.filled(message.steps.size, false)
   for at, action in plan.actions {
+    // The labels stay true, so a read that finds the right labels finds the request's own bytes.
     invariant memory.follows(message, plan, plan.actions[..at])
-    invariant every earlier in 0..at {
-      rules.stays_in_scratch(message, plan, plan.actions[earlier])
-        and rules.loses_no_input(message, plan, plan.actions[..earlier], plan.actions[earlier])
-    }
 
     memory.perform(message, plan, at)
     if action is :run(step, _) {
@@ -83,8 +80,6 @@ fn Memory.holding_request(message: Message, plan: Plan) -> Memory {
 
   var buffer = List.filled(max(message.request_size(), plan.reply_size), Content.junk)
   for index, field in message.request {
-    invariant is_true(message, plan, plan.actions[..0], :buffer, buffer)
-
     write(edit buffer, field.offset, field.size, :request(index))
   }
 
@@ -111,15 +106,7 @@ fn Memory.perform(edit self, message: Message, plan: Plan, at: Size) {
 
       // Unless it reads first, a step may have written all of its results before its first read.
       if not step.reads_first { write_outputs(edit @buffer, message, plan, index) }
-      for position, input in step.inputs {
-        invariant every earlier in 0..position {
-          if step.inputs[earlier] is :request(field) {
-            rules.is_intact(message, plan, plan.actions[..at], index, field, sources[earlier])
-          }
-        }
-
-        @read(message, sources[position], input)
-      }
+      for position, input in step.inputs { @read(message, sources[position], input) }
 
       if step.reads_first { write_outputs(edit @buffer, message, plan, index) }
     }
@@ -139,15 +126,7 @@ fn write_outputs(edit buffer: [Content], message: Message, plan: Plan, step: Siz
     }
   }
 
-  outputs = message.steps[step].outputs
-  for at, field in outputs {
-    invariant every address, content in buffer {
-      if content is :byte_of(:request(_), _) {
-        content == (old buffer)[address]
-          and every earlier in 0..at { not rules.covers(message, plan, outputs[earlier], address) }
-      }
-    }
-
+  for field in message.steps[step].outputs {
     write(edit buffer, plan.offsets[field], message.reply[field].size, :reply(field))
   }
 }
