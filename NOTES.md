@@ -11,3 +11,12 @@
 4. The plan never uses more scratch than it reports, or more buffer than the chip has.
 5. A field is saved only when that's necessary, and "the least possible" is said only when it's true.
 6. I'm told that a reply doesn't fit only when it really doesn't.
+
+## Other rules
+- Steps affect each other only through reply fields. Two steps that share none may run in either order, even if one is listed first.
+- A field is saved whole, even if only one of its bytes is overwritten, and only ever to scratch, never to a spare part of the buffer.
+- Request fields are listed in order of offset and can't overlap. Request bytes that no step reads may be overwritten at any time.
+- A reply starts at byte 0 and ends with its last field. Scratch, and the buffer beyond the reply, aren't wiped.
+- A message's request and reply fields share one set of names, made of ASCII letters, digits and `_`.
+- Each message gets its own least scratch, and "scratch to reserve" is the largest of those.
+- The same file and effort always give the same plan.
