@@ -21,6 +21,8 @@ pub fn check(message: Message, plan: Plan) {
 
 // Runs the steps in the order that they're listed. It uses the plan's layout, but not its actions.
 fn in_two_buffers(message: Message, plan: Plan, request: [u8]) -> List<u8> {
+  require request.size == message.request_size()
+
   var reply = List.filled(plan.reply_size, u8(0))
   for index, step in message.steps {
     var stand_in = StandIn.new(index)
