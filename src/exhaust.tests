@@ -34,3 +34,17 @@ test "it finds a hidden plan with no scratch" {
 test "it says when it didn't finish, even at the size where its masks run out" {
   expect not search_alone(solvable_message(1, each(8, 64, 65)), 100).1
 }
+
+// Random messages could all be too easy, or not fit, so this counts the ones that need scratch.
+test "it agrees on a fixed run of messages, of which many need scratch" {
+  var with_scratch = 0
+  for seed in 0..200 {
+    message = random_message(u64(seed), 4, 4)
+    expected = model.best_sizes(message) else continue
+    (best, is_finished) = search_alone(message, 10_000_000)
+    expect is_finished and expected == (best.score.scratch, best.score.reply_size)
+    with_scratch += Int(expected.0 > 0)
+  }
+
+  expect with_scratch >= 40
+}
