@@ -8,6 +8,7 @@ pub table Flaw  | description: Str {
   pin_moved     | "a pinned field has moved"
   out_of_bounds | "it goes outside the reply, the buffer or the scratch space"
   input_lost    | "a field isn't intact where it's read"
+  move_overlaps | "a move goes up over bytes that it has yet to copy"
   wrong_steps   | "it doesn't run each step once, with all of its inputs"
   reply_damaged | "a reply field is overwritten, or a gap isn't cleared"
   reply_differs | "the reply differs from the two-buffer reply"
@@ -97,8 +98,10 @@ fn Memory.perform(edit self, message: Message, plan: Plan, at: Size) {
 
   match plan.actions[at] {
     :save(field, from, to) => {
+      size = message.request[field].size
+      if from.area is :scratch and from.offset < to < from.offset + size { fail Flaw.move_overlaps }
       @read(message, from, :request(field))
-      write(edit @scratch, to, message.request[field].size, :request(field))
+      write(edit @scratch, to, size, :request(field))
     }
     :run(index, sources) => {
       step = message.steps[index]

@@ -1,4 +1,6 @@
-import ./samples { crossed, crossed_plan, in_buffer, in_scratch, message_from }
+import ./samples {
+  crossed, crossed_plan, in_buffer, in_place, in_scratch, message_from, moving_plan,
+}
 
 fn check_actions(actions: [Action]) { check(crossed(), Plan { ..crossed_plan(), actions }) }
 
@@ -41,4 +43,9 @@ test "reply fields can't overlap, or be read before they're written" {
   check(message, plan)
   expect check(message, Plan { ..plan, offsets: [0, 1], reply_size: 3 }) fails :reply_damaged
   expect check(message, Plan { ..plan, actions: actions.reversed() }) fails :input_lost
+}
+
+test "a move may overlap itself on the way down, but not on the way up" {
+  check(in_place(), moving_plan(3, each(0, 1, 2, 3, 6)))
+  expect check(in_place(), moving_plan(3, each(4, 5))) fails :move_overlaps
 }

@@ -4,7 +4,8 @@ pub type Area = buffer | scratch
 pub data Place { area: Area, offset: Size }
 
 pub type Action =
-  // Copies a request field into scratch, from the buffer or from elsewhere in scratch.
+  // Copies a request field into scratch, from the buffer or from elsewhere in scratch. It goes
+  // a byte at a time, from the lowest up.
   | save(field: Size, from: Place, to: Size)
   // Runs a step, with one source for each of its inputs.
   | run(step: Size, sources: List<Place>)

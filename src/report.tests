@@ -28,6 +28,14 @@ fn Chip.write(edit self, span: Span, bytes: [Text]) {
   for at, byte in bytes { @areas[span.area][span.start + at] = byte }
 }
 
+// Copies from the lowest byte up, as README.md says to.
+fn Chip.copy_bytes(edit self, from: Span, to: Span) {
+  expect from.end - from.start == to.end - to.start
+  for at in 0..to.end - to.start {
+    @areas[to.area][to.start + at] = copy @areas[from.area][from.start + at]
+  }
+}
+
 fn Chip.run_step(edit self, message: Message, name: Str, operands: Str) {
   step = message.steps.first_where(each => each.name == name) else panic("no step {name}")
   (reads, some(writes)) = operands.cut_text("->") else panic("no -> in {operands}")
@@ -60,7 +68,7 @@ fn follow(message: Message, text: Str) {
       ["scratch:", size, ..] =>
         chip.areas["scratch"] = labels("junk", size.to_int() else panic("{line}"))
       ["save" | "move", _, from, "->", to] => {
-        chip.write(read_span(to), chip.read(read_span(from)))
+        chip.copy_bytes(read_span(from), read_span(to))
         if from.starts_with("buffer") { just_saved.push(read_span(from)) }
       }
       ["run", name, ..] => {
@@ -106,5 +114,16 @@ test "so does one that moves a field within scratch" {
     """)
   text = plans([planner.plan_message(message, 1)])
   expect text.contains("move b: scratch[2..4] -> scratch[0..2]")
+  follow(message, text)
+}
+
+test "so does one whose move overlaps itself" {
+  message = message_from(8, """
+    request a 1; request b 3; request c 2
+    reply x 1 at 0; reply y 3 at 1; reply z 2 at 4; reply w 1 at 7
+    step s: -> x; step t: b x -> y; step u: a y -> w; step v: b c w -> z
+    """)
+  text = plans([planner.plan_message(message, 1)])
+  expect text.contains("move b: scratch[1..4] -> scratch[0..3]")
   follow(message, text)
 }

@@ -54,6 +54,8 @@ pub spec fn is_intact(
 // Returns the offset in the request of the byte that an address holds after the actions, or -1 if
 // it holds something else.
 pub spec fn origin(message: Message, plan: Plan, done: [Action], area: Area, address: Int) -> Int {
+  decreases (done.size, max(address, 0))
+
   last = done.last() else return if area is :buffer { address } else { -1 }
   before = done[..done.size - 1]
   match last {
@@ -61,7 +63,13 @@ pub spec fn origin(message: Message, plan: Plan, done: [Action], area: Area, add
         if area is :scratch
           and field < message.request.size
           and to <= address < to + message.request[field].size => {
-      origin(message, plan, before, from.area, from.offset + address - to)
+      // A copy goes from the lowest byte up, so it may have replaced this byte's source already.
+      source = from.offset + address - to
+      if from.area is :scratch and to <= source < address {
+        origin(message, plan, done, :scratch, source)
+      } else {
+        origin(message, plan, before, from.area, source)
+      }
     }
     :run(step, _) if area is :buffer and is_written(message, plan, step, address) => -1
     :zero(offset, size) if area is :buffer and offset <= address < offset + size => -1

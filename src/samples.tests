@@ -33,6 +33,22 @@ pub fn crossed_plan() -> Plan {
   }
 }
 
+pub fn in_place() -> Message { message_from(3, "request a 3; reply x 3; step s: a -> x") }
+
+// Saves the three bytes of `in_place`'s input at one offset, and moves them to another.
+pub fn moving_plan(from: Size, to: Size) -> Plan {
+  Plan {
+    offsets: [0],
+    reply_size: 3,
+    scratch_size: max(from, to) + 3,
+    actions: [
+      :save(0, in_buffer(0), from),
+      :save(0, in_scratch(from), to),
+      :run(0, [in_scratch(to)]),
+    ],
+  }
+}
+
 // Makes a message whose fields have 1 to `max_size` bytes, in a buffer with little room to spare.
 // Its pins may clash, so it may have no plan.
 pub fn random_message(seed: u64, max_fields: Int, max_size: Int) -> Message {

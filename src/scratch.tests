@@ -28,7 +28,7 @@ test "every field keeps its bytes, and whatever adds up fits" (changes: List<Cha
         for slide in slides {
           expect slide.to < slide.from
           slot = scratch.slots.first_where(each => each.field == slide.field) else panic("saved")
-          memory.copy_items(slide.from, slide.to, slot.size)
+          for at in 0..slot.size { memory[slide.to + at] = memory[slide.from + at] }
         }
 
         memory[offset..offset + size].fill(field)

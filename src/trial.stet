@@ -45,12 +45,10 @@ fn in_one_buffer(message: Message, plan: Plan, request: [u8]) -> List<u8> {
   buffer.grow_to(plan.reply_size, 0xa5)
   for action in plan.actions {
     match action {
-      :save(field, from, to) => {
-        size = message.request[field].size
-        match from.area {
-          :buffer => scratch[to..to + size].copy_from(buffer[from.offset..from.offset + size])
-          :scratch => scratch.copy_items(from.offset, to, size)
-        }
+      // This copies as the chip does, so a move that goes up over itself spoils the field.
+      :save(field, from, to) => for at in 0..message.request[field].size {
+        source = from.offset + at
+        scratch[to + at] = if from.area is :buffer { buffer[source] } else { scratch[source] }
       }
       :run(index, sources) => {
         step = message.steps[index]

@@ -1,5 +1,5 @@
 import ./plan { Action }
-import ./samples { crossed, crossed_plan, in_buffer, message_from }
+import ./samples { crossed, crossed_plan, in_buffer, in_place, message_from, moving_plan }
 
 test "a safe plan gives the two-buffer reply" { check(crossed(), crossed_plan()) }
 
@@ -28,4 +28,9 @@ test "a change to any bit of the request changes the reply" {
   before = in_two_buffers(crossed(), crossed_plan(), request)
   request[each(0..7)] = u8(1) << each(0..8)
   expect in_two_buffers(crossed(), crossed_plan(), request) != before
+}
+
+test "a move may overlap itself on the way down, but not on the way up" {
+  check(in_place(), moving_plan(3, each(0, 1, 2, 3, 6)))
+  expect check(in_place(), moving_plan(3, each(4, 5))) fails :reply_differs
 }
