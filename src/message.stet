@@ -20,15 +20,74 @@ pub data Step {
   reads_first: Bool,    // It finishes reading before it starts to write.
 }
 
-// The request's fields are in order of offset and don't overlap. Exactly one step writes each reply
-// field, and it's listed before any step that reads that field.
-pub data Message {
-  name: Text,
+pub type Message {
+  pub readonly name: Text,
+  pub readonly buffer_size: Length,
+  pub readonly max_reply: Length,
+  pub readonly request: List<RequestField>,
+  pub readonly reply: List<ReplyField>,
+  pub readonly steps: List<Step>,
+}
+  claim @max_reply <= @buffer_size
+  claim is_laid_out(@request, @buffer_size)
+  claim can_run_as_listed(@steps, @request.size, @reply.size)
+  claim every field in 0..@reply.size { has_writer(@steps, field) }
+
+// The request's fields are inside the buffer, in order of offset, and don't overlap.
+pub spec fn is_laid_out(request: [RequestField], buffer_size: Int) -> Bool {
+  every index, field in request {
+    field.offset + field.size <= buffer_size and every earlier in 0..index {
+      request[earlier].offset + request[earlier].size <= field.offset
+    }
+  }
+}
+
+pub spec fn can_run_as_listed(steps: [Step], request_count: Int, reply_count: Int) -> Bool {
+  every index, step in steps { can_follow(steps[..index], step, request_count, reply_count) }
+}
+
+// The step reads only request fields and earlier results, and writes one or more new results.
+pub spec fn can_follow(earlier: [Step], step: Step, request_count: Int, reply_count: Int) -> Bool {
+  has_no_repeats(step.inputs)
+    and has_no_repeats(step.outputs)
+    and step.outputs.size > 0
+    and (every field in step.outputs { field < reply_count and not has_writer(earlier, field) })
+    and every input in step.inputs { can_read(earlier, input, request_count, reply_count) }
+}
+
+pub spec fn can_read(earlier: [Step], id: FieldId, request_count: Int, reply_count: Int) -> Bool {
+  match id {
+    :request(field) => field < request_count
+    :reply(field) => field < reply_count and has_writer(earlier, field)
+  }
+}
+
+pub spec fn has_writer(steps: [Step], field: Int) -> Bool {
+  any step in steps {
+    any output in step.outputs { output == field }
+  }
+}
+
+pub spec fn has_no_repeats<T: Exact>(items: [T]) -> Bool {
+  every index, item in items {
+    every earlier in 0..index { items[earlier] != item }
+  }
+}
+
+pub fn Message.new(
+  name: Str,
   buffer_size: Length,
   max_reply: Length,
-  request: List<RequestField>,
-  reply: List<ReplyField>,
-  steps: List<Step>,
+  request: [RequestField],
+  reply: [ReplyField],
+  steps: [Step],
+) -> Message {
+  proved require max_reply <= buffer_size
+  proved require is_laid_out(request, buffer_size)
+  proved require can_run_as_listed(steps, request.size, reply.size)
+  proved require every field in 0..reply.size { has_writer(steps, field) }
+
+  Message { name, buffer_size, max_reply, request, reply, steps }
 }
 
 pub fn RequestField.end(self) -> Int { @offset + @size }

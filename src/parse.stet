@@ -8,13 +8,28 @@ data Mistake { reason: Text }
 
 // A message whose lines are still being read.
 type Draft {
-  message: Message,
+  name: Text,
   line: Int,
-  has_max_reply: Bool = false,
+  buffer_size: Length,
+  max_reply: Length? = none,
+  request: List<RequestField> = [],
+  reply: List<ReplyField> = [],
+  steps: List<Step> = [],
   fields: Map<Text, FieldId> = Map(),
   step_names: Set<Text> = Set(),
   is_written: List<Bool> = [],  // There's one for each reply field.
 }
+  claim if @max_reply is some(size) { size <= @buffer_size }
+  claim message.is_laid_out(@request, @buffer_size)
+  claim message.can_run_as_listed(@steps, @request.size, @reply.size)
+  claim @is_written.size == @reply.size
+  claim every field, is_written in @is_written { is_written == message.has_writer(@steps, field) }
+  claim every _, id in @fields {
+    match id {
+      :request(field) => field < @request.size
+      :reply(field) => field < @reply.size
+    }
+  }
 
 type Parser {
   buffer_size: Length? = none,
@@ -69,8 +84,7 @@ fn Parser.start_message(edit self, name: Str, line: Int) {
   buffer_size = @buffer_size else fail Mistake { reason: "expected `buffer SIZE` first" }
   check_name(name, is_taken: @message_names.has(name))
   @message_names.add(name)
-  empty = Message { name, buffer_size, max_reply: buffer_size, request: [], reply: [], steps: [] }
-  @drafts.push(Draft { message: empty, line })
+  @drafts.push(Draft { name, line, buffer_size })
 }
 
 fn Parser.current(edit self) -> edit Draft fails Mistake {
@@ -79,35 +93,34 @@ fn Parser.current(edit self) -> edit Draft fails Mistake {
 }
 
 fn Draft.limit_reply(edit self, size: Length) {
-  if @has_max_reply { fail Mistake { reason: "max_reply is given twice" } }
-  if size > @message.buffer_size {
+  if @max_reply is not none { fail Mistake { reason: "max_reply is given twice" } }
+  if size > @buffer_size {
     fail Mistake { reason: "max_reply is larger than the buffer" }
   }
 
-  @has_max_reply = true
-  @message.max_reply = size
+  @max_reply = size
 }
 
 fn Draft.add_request(edit self, name: Str, size: Length, at: Offset?) {
   check_name(name, is_taken: @fields.has(name))
-  previous_end = @message.request_size()
+  previous_end = if @request.last() is some(field) { field.end() } else { 0 }
   start = if at is some(given) { Int(given) } else { previous_end }
   if start < previous_end {
     fail Mistake { reason: "`{name}` starts before the end of the previous request field" }
   }
 
-  if start + size > @message.buffer_size {
+  if start + size > @buffer_size {
     fail Mistake { reason: "`{name}` goes past the end of the buffer" }
   }
 
-  @fields[name] = :request(@message.request.size)
-  @message.request.push(RequestField { name, size, offset: start })
+  @fields[name] = :request(@request.size)
+  @request.push(RequestField { name, size, offset: start })
 }
 
 fn Draft.add_reply(edit self, name: Str, size: Length, pin: Offset?) {
   check_name(name, is_taken: @fields.has(name))
-  @fields[name] = :reply(@message.reply.size)
-  @message.reply.push(ReplyField { name, size, pin })
+  @fields[name] = :reply(@reply.size)
+  @reply.push(ReplyField { name, size, pin })
   @is_written.push(false)
 }
 
@@ -124,10 +137,16 @@ fn Draft.add_step(edit self, text: Str) {
   @step_names.add(name)
   inputs = @read_inputs(reads)
   outputs = @read_outputs(writes)
-  @message.steps.push(Step { name, inputs, outputs, reads_first })
+  for field in outputs { @is_written[field] = true }
+  @steps.push(Step { name, inputs, outputs, reads_first })
 }
 
 fn Draft.read_inputs(self, names: Str) -> List<FieldId> {
+  claim if succeeds { message.has_no_repeats(result) }
+  claim if succeeds {
+    every input in result { message.can_read(@steps, input, @request.size, @reply.size) }
+  }
+
   var inputs = Set<FieldId>()
   for name in names.words() {
     id = @field_named(name)
@@ -142,17 +161,24 @@ fn Draft.read_inputs(self, names: Str) -> List<FieldId> {
   inputs.keys()
 }
 
-fn Draft.read_outputs(edit self, names: Str) -> List<Size> {
-  var outputs = List<Size>()
+fn Draft.read_outputs(self, names: Str) -> List<Size> {
+  claim if succeeds { result.size > 0 and message.has_no_repeats(result) }
+  claim if succeeds {
+    every field in result { field < @reply.size and not @is_written[field] }
+  }
+
+  var outputs = Set<Size>()
   for name in names.words() {
     :reply(field) = @field_named(name) else fail Mistake { reason: "`{name}` isn't a reply field" }
-    if @is_written[field] { fail Mistake { reason: "`{name}` is written twice" } }
-    @is_written[field] = true
-    outputs.push(field)
+    if @is_written[field] or outputs.has(field) {
+      fail Mistake { reason: "`{name}` is written twice" }
+    }
+
+    outputs.add(field)
   }
 
   if outputs.is_empty() { fail Mistake { reason: "a step has to write a reply field" } }
-  outputs
+  outputs.keys()
 }
 
 fn Draft.field_named(self, name: Str) -> FieldId {
@@ -161,10 +187,10 @@ fn Draft.field_named(self, name: Str) -> FieldId {
 
 fn Draft.finish(self) -> Message {
   if @is_written.find(false) is some(field) {
-    fail BadLine { line: @line, reason: "no step writes `{@message.reply[field].name}`" }
+    fail BadLine { line: @line, reason: "no step writes `{@reply[field].name}`" }
   }
 
-  @message
+  Message(@name, @buffer_size, @max_reply else @buffer_size, @request, @reply, @steps)
 }
 
 fn check_name(name: Str, is_taken: Bool) {

@@ -78,6 +78,7 @@ test "a bad step is refused" {
   expect mistake_in("step s: x -> x") == "5: `x` is read before the step that writes it"
   expect mistake_in("step s: -> a") == "5: `a` isn't a reply field"
   expect mistake_in("step s: a ->") == "5: a step has to write a reply field"
+  expect mistake_in("step s: -> x x") == "5: `x` is written twice"
   expect mistake_in("step s: -> x\nstep t: -> x") == "6: `x` is written twice"
   expect mistake_in("reply y 1\nstep s: -> x\nstep s: -> y") == "7: the name `s` is already used"
   expect mistake_in("") == "2: no step writes `x`"
