@@ -37,7 +37,8 @@ spec fn is_true(
 }
 
 spec fn Memory.follows(self, message: Message, plan: Plan, done: [Action]) -> Bool {
-  @scratch.size == plan.scratch_size
+  plan.reply_size <= @buffer.size <= message.buffer_size
+    and @scratch.size == plan.scratch_size
     and is_true(message, plan, done, :buffer, @buffer)
     and is_true(message, plan, done, :scratch, @scratch)
 }
@@ -77,6 +78,7 @@ fn check_layout(message: Message, plan: Plan) {
 }
 
 fn Memory.holding_request(message: Message, plan: Plan) -> Memory {
+  proved require rules.fits_reply(message, plan)
   claim if succeeds { result.follows(message, plan, plan.actions[..0]) }
 
   var buffer = List.filled(max(message.request_size(), plan.reply_size), Content.junk)
@@ -91,7 +93,7 @@ fn Memory.perform(edit self, message: Message, plan: Plan, at: Size) {
   require at < plan.actions.size
   proved require @follows(message, plan, plan.actions[..at])
   claim if succeeds { @follows(message, plan, plan.actions[..at + 1]) }
-  claim if succeeds { rules.stays_in_scratch(message, plan, plan.actions[at]) }
+  claim if succeeds { rules.stays_inside(message, plan, plan.actions[at]) }
   claim if succeeds {
     rules.loses_no_input(message, plan, plan.actions[..at], plan.actions[at])
   }

@@ -49,3 +49,15 @@ test "a move may overlap itself on the way down, but not on the way up" {
   check(in_place(), moving_plan(3, each(0, 1, 2, 3, 6)))
   expect check(in_place(), moving_plan(3, each(4, 5))) fails :move_overlaps
 }
+
+test "nothing is read, saved or cleared outside the buffer or the scratch space" {
+  [save, first, second, zero] = crossed_plan().actions else panic("it has four actions")
+  wrong: List<List<Action>> = [
+    [:save(0, in_buffer(5), 0), first, second, zero],
+    [:save(0, in_buffer(0), 1), first, :run(0, [in_scratch(1)]), zero],
+    [save, :run(1, [in_buffer(4)]), second, zero],
+    [save, first, :run(0, [in_scratch(1)]), zero],
+    [save, first, second, zero, :zero(7, 1)],
+  ]
+  expect check_actions(wrong[each(0..5)]) fails :out_of_bounds
+}

@@ -9,17 +9,42 @@ pub spec fn keeps_pins(message: Message, plan: Plan) -> Bool {
 }
 
 pub spec fn fits_reply(message: Message, plan: Plan) -> Bool {
-  plan.reply_size <= message.max_reply
+  plan.reply_size <= message.max_reply <= message.buffer_size
     and plan.offsets.size == message.reply.size
     and every index, field in message.reply { plan.offsets[index] + field.size <= plan.reply_size }
 }
 
-// Only a save writes to scratch.
-pub spec fn stays_in_scratch(message: Message, plan: Plan, action: Action) -> Bool {
-  if action is :save(field, _, to) {
-    field < message.request.size and to + message.request[field].size <= plan.scratch_size
-  } else {
-    true
+// All that the action reads or writes is in the chip's buffer, or in the scratch that's reported.
+pub spec fn stays_inside(message: Message, plan: Plan, action: Action) -> Bool {
+  match action {
+    :save(field, from, to) => {
+      field < message.request.size
+        and is_inside(message, plan, from, message.request[field].size)
+        and to + message.request[field].size <= plan.scratch_size
+    }
+    :run(index, sources) => {
+      step = message.steps.get(index) else return false
+      sources.size == step.inputs.size
+        and (every at, input in step.inputs {
+          is_inside(message, plan, sources[at], size_of(message, input))
+        })
+        and every field in step.outputs {
+          field < plan.offsets.size
+            and plan.offsets[field] + size_of(message, :reply(field)) <= message.buffer_size
+        }
+    }
+    :zero(offset, size) => offset + size <= message.buffer_size
+  }
+}
+
+pub spec fn is_inside(message: Message, plan: Plan, place: Place, size: Int) -> Bool {
+  place.offset + size <= if place.area is :buffer { message.buffer_size } else { plan.scratch_size }
+}
+
+pub spec fn size_of(message: Message, id: FieldId) -> Int {
+  match id {
+    :request(field) => message.request.get(field)?.size else 0
+    :reply(field) => message.reply.get(field)?.size else 0
   }
 }
 
@@ -89,7 +114,7 @@ pub spec fn covers(message: Message, plan: Plan, field: Size, address: Int) -> B
 
 pub spec fn is_safe(message: Message, plan: Plan) -> Bool {
   keeps_pins(message, plan) and fits_reply(message, plan) and every at, action in plan.actions {
-    stays_in_scratch(message, plan, action)
+    stays_inside(message, plan, action)
       and loses_no_input(message, plan, plan.actions[..at], action)
   }
 }
