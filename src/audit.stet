@@ -1,6 +1,6 @@
 // Follows a plan byte by byte, and tracks whose byte is at each address instead of its value. So a
 // plan that passes is safe for every request, whatever the steps compute.
-import ./message { FieldId, Message }
+import ./message { FieldId, Message, Step }
 import ./plan { Action, Area, Place, Plan }
 import ./rules
 
@@ -19,7 +19,7 @@ type Content = junk | zero | byte_of(FieldId, index: Int)
 // The scratch space has exactly the size that the plan reports.
 type Memory { buffer: List<Content>, scratch: List<Content> }
 
-// A cell that's labeled as a request byte really has that byte.
+// A cell that's labeled as a field's byte, or as zero, really has that byte.
 spec fn is_true(
   message: Message,
   plan: Plan,
@@ -28,11 +28,16 @@ spec fn is_true(
   cells: [Content],
 ) -> Bool {
   every address, content in cells {
-    if content is :byte_of(:request(field), index) {
-      field < message.request.size
-        and rules.origin(message, plan, done, area, address)
-          == message.request[field].offset + index
-    }
+    content is :junk
+      or rules.origin(message, plan, done, area, address) == meaning(message, content)
+  }
+}
+
+spec fn meaning(message: Message, content: Content) -> rules.Origin {
+  match content {
+    :junk => :junk
+    :zero => :zero
+    :byte_of(id, index) => rules.byte_of(message, id, index)
   }
 }
 
@@ -47,11 +52,14 @@ pub fn check(message: Message, plan: Plan) {
   claim if succeeds { rules.is_safe(message, plan) }
 
   check_layout(message, plan)
+  owners = reply_owners(message, plan)
   var memory = Memory.holding_request(message, plan)
   var has_run = List.filled(message.steps.size, false)
   for at, action in plan.actions {
-    // The labels stay true, so a read that finds the right labels finds the request's own bytes.
+    // The labels stay true, so a read that finds the right labels finds the field's own bytes.
     invariant memory.follows(message, plan, plan.actions[..at])
+    invariant has_run.size == message.steps.size
+    invariant every step, ran in has_run { rules.run_count(plan.actions[..at], step) == Int(ran) }
 
     memory.perform(message, plan, at)
     if action is :run(step, _) {
@@ -61,7 +69,7 @@ pub fn check(message: Message, plan: Plan) {
   }
 
   if has_run.has(false) { fail Flaw.wrong_steps }
-  memory.check_reply(message, plan)
+  memory.check_reply(message, plan, owners)
 }
 
 fn check_layout(message: Message, plan: Plan) {
@@ -75,6 +83,44 @@ fn check_layout(message: Message, plan: Plan) {
     if plan.offsets[index] + field.size > plan.reply_size { fail Flaw.out_of_bounds }
     if field.pin is some(pin) and plan.offsets[index] != pin { fail Flaw.pin_moved }
   }
+}
+
+// Each byte of the reply is marked with whichever of the first `count` fields is there, if any is.
+spec fn are_owners(message: Message, plan: Plan, count: Int, owners: [Size?]) -> Bool {
+  owners.size == plan.reply_size and every address, owner in owners {
+    (if owner is some(field) {
+      field < count and rules.covers(message, plan, field, address)
+    })
+      and every field in 0..count {
+        if rules.covers(message, plan, field, address) { owner == field }
+      }
+  }
+}
+
+// Returns the field that each byte of the reply belongs to, or none for a byte in a gap.
+fn reply_owners(message: Message, plan: Plan) -> List<Size?> {
+  proved require rules.fits_reply(message, plan)
+  claim if succeeds { are_owners(message, plan, message.reply.size, result) }
+  claim if succeeds { rules.keeps_fields_apart(message, plan) }
+
+  var owners = List<Size?>.filled(plan.reply_size, none)
+  for index, field in message.reply {
+    invariant are_owners(message, plan, index, owners)
+
+    edit bytes = owners[plan.offsets[index]..][..field.size]
+    if bytes.any(owner => owner is not none) { fail Flaw.reply_damaged }
+    bytes.fill(index)
+  }
+
+  // Two fields that overlapped would both own the byte where the later one starts.
+  prove every a in 0..message.reply.size {
+    every b in 0..a {
+      start = max(plan.offsets[a], plan.offsets[b])
+      rules.are_apart(message, plan, b, a) or (owners[start] == a and owners[start] == b)
+    }
+  }
+
+  owners
 }
 
 fn Memory.holding_request(message: Message, plan: Plan) -> Memory {
@@ -91,6 +137,7 @@ fn Memory.holding_request(message: Message, plan: Plan) -> Memory {
 
 fn Memory.perform(edit self, message: Message, plan: Plan, at: Size) {
   require at < plan.actions.size
+  proved require rules.keeps_fields_apart(message, plan)
   proved require @follows(message, plan, plan.actions[..at])
   claim if succeeds { @follows(message, plan, plan.actions[..at + 1]) }
   claim if succeeds { rules.stays_inside(message, plan, plan.actions[at]) }
@@ -110,10 +157,10 @@ fn Memory.perform(edit self, message: Message, plan: Plan, at: Size) {
       if sources.size != step.inputs.size { fail Flaw.wrong_steps }
 
       // Unless it reads first, a step may have written all of its results before its first read.
-      if not step.reads_first { write_outputs(edit @buffer, message, plan, index) }
+      if not step.reads_first { write_outputs(edit @buffer, message, plan, step) }
       for position, input in step.inputs { @read(message, sources[position], input) }
 
-      if step.reads_first { write_outputs(edit @buffer, message, plan, index) }
+      if step.reads_first { write_outputs(edit @buffer, message, plan, step) }
     }
     :zero(offset, size) => {
       if offset + size > plan.reply_size { fail Flaw.out_of_bounds }
@@ -122,16 +169,20 @@ fn Memory.perform(edit self, message: Message, plan: Plan, at: Size) {
   }
 }
 
-fn write_outputs(edit buffer: [Content], message: Message, plan: Plan, step: Size) {
+fn write_outputs(edit buffer: [Content], message: Message, plan: Plan, step: Step) {
+  proved require rules.keeps_fields_apart(message, plan)
   claim if succeeds {
     every address, content in buffer {
-      if content is :byte_of(:request(_), _) {
-        content == (old buffer)[address] and not rules.is_written(message, plan, step, address)
-      }
+      content
+        == if rules.output_at(message, plan, step, address) is some(field) {
+          :byte_of(:reply(field), address - plan.offsets[field])
+        } else {
+          (old buffer)[address]
+        }
     }
   }
 
-  for field in message.steps[step].outputs {
+  for field in step.outputs {
     write(edit buffer, plan.offsets[field], message.reply[field].size, :reply(field))
   }
 }
@@ -141,14 +192,19 @@ fn Memory.read(self, message: Message, place: Place, id: FieldId) {
   if not holds(cells, place.offset, message.size_of(id), id) { fail Flaw.input_lost }
 }
 
-fn Memory.check_reply(self, message: Message, plan: Plan) {
-  reply = @buffer[..plan.reply_size]
-  for index, field in message.reply {
-    if not holds(reply, plan.offsets[index], field.size, :reply(index)) { fail Flaw.reply_damaged }
-  }
+fn Memory.check_reply(self, message: Message, plan: Plan, owners: [Size?]) {
+  proved require @follows(message, plan, plan.actions)
+  proved require are_owners(message, plan, message.reply.size, owners)
+  claim if succeeds { rules.ends_with_reply(message, plan) }
 
-  padding = plan.reply_size - message.reply.sum(field => Int(field.size))
-  if reply.count(content => content is :zero) != padding { fail Flaw.reply_damaged }
+  for address, owner in owners {
+    expected: Content = match owner {
+      some(field) => :byte_of(:reply(field), address - plan.offsets[field])
+      none => :zero
+    }
+
+    if @buffer[address] != expected { fail Flaw.reply_damaged }
+  }
 }
 
 fn holds(cells: [Content], offset: Size, size: Size, id: FieldId) -> Bool {

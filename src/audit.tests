@@ -61,3 +61,16 @@ test "nothing is read, saved or cleared outside the buffer or the scratch space"
   ]
   expect check_actions(wrong[each(0..5)]) fails :out_of_bounds
 }
+
+test "a step can't read a result that has been cleared" {
+  message = message_from(2, "reply x 1; reply y 1; step s: -> x; step t: x -> y")
+  actions: List<Action> = [:run(0, []), :zero(0, 1), :run(1, [in_buffer(0)])]
+  plan = Plan { offsets: [0, 1], reply_size: 2, scratch_size: 0, actions }
+  expect check(message, plan) fails :input_lost
+}
+
+test "two results of one step can't overlap" {
+  message = message_from(4, "reply x 2; reply y 2; step s: -> x y")
+  plan = Plan { offsets: [0, each(0, 1)], reply_size: 3, scratch_size: 0, actions: [:run(0, [])] }
+  expect check(message, plan) fails :reply_damaged
+}

@@ -1,6 +1,18 @@
 // What makes a plan safe, stated for the prover. None of this is built into the program.
-import ./message { FieldId, Message }
+import ./message { FieldId, Message, Step }
 import ./plan { Action, Area, Place, Plan }
+
+pub spec fn is_safe(message: Message, plan: Plan) -> Bool {
+  keeps_pins(message, plan)
+    and fits_reply(message, plan)
+    and keeps_fields_apart(message, plan)
+    and runs_each_step_once(message, plan)
+    and ends_with_reply(message, plan)
+    and every at, action in plan.actions {
+      stays_inside(message, plan, action)
+        and loses_no_input(message, plan, plan.actions[..at], action)
+    }
+}
 
 pub spec fn keeps_pins(message: Message, plan: Plan) -> Bool {
   plan.offsets.size == message.reply.size and every index, field in message.reply {
@@ -12,6 +24,26 @@ pub spec fn fits_reply(message: Message, plan: Plan) -> Bool {
   plan.reply_size <= message.max_reply <= message.buffer_size
     and plan.offsets.size == message.reply.size
     and every index, field in message.reply { plan.offsets[index] + field.size <= plan.reply_size }
+}
+
+pub spec fn keeps_fields_apart(message: Message, plan: Plan) -> Bool {
+  every field in 0..message.reply.size {
+    every earlier in 0..field { are_apart(message, plan, earlier, field) }
+  }
+}
+
+pub spec fn are_apart(message: Message, plan: Plan, a: Size, b: Size) -> Bool {
+  max(a, b) < min(plan.offsets.size, message.reply.size)
+    and (plan.offsets[a] + message.reply[a].size <= plan.offsets[b]
+      or plan.offsets[b] + message.reply[b].size <= plan.offsets[a])
+}
+
+pub spec fn runs_each_step_once(message: Message, plan: Plan) -> Bool {
+  every step in 0..message.steps.size { run_count(plan.actions, step) == 1 }
+}
+
+pub spec fn run_count(actions: [Action], step: Int) -> Int {
+  actions.count(action => action is :run(index, _) and index == step)
 }
 
 // All that the action reads or writes is in the chip's buffer, or in the scratch that's reported.
@@ -48,46 +80,74 @@ pub spec fn size_of(message: Message, id: FieldId) -> Int {
   }
 }
 
-// If the action runs a step after `done`, each request field that it reads is intact at its source.
+// If the action runs a step after `done`, each field that it reads is intact at its source. That
+// goes for the results of other steps too, so those have run.
 pub spec fn loses_no_input(message: Message, plan: Plan, done: [Action], action: Action) -> Bool {
   :run(index, sources) = action else return true
   step = message.steps.get(index) else return false
-  sources.size == step.inputs.size and every at, input in step.inputs {
-    if input is :request(field) { is_intact(message, plan, done, index, field, sources[at]) }
-  }
+  sources.size == step.inputs.size
+    and every at, input in step.inputs { is_intact(message, plan, done, step, input, sources[at]) }
 }
 
 pub spec fn is_intact(
   message: Message,
   plan: Plan,
   done: [Action],
-  step: Size,
-  field: Size,
+  reader: Step,
+  input: FieldId,
   source: Place,
 ) -> Bool {
-  step < message.steps.size
-    and field < message.request.size
-    and every address in source.offset..source.offset + message.request[field].size {
-      origin(message, plan, done, source.area, address)
-          == message.request[field].offset + address - source.offset
-        and (message.steps[step].reads_first
-          or source.area is :scratch
-          or not is_written(message, plan, step, address))
-    }
+  every address in source.offset..source.offset + size_of(message, input) {
+    origin(message, plan, done, source.area, address)
+        == byte_of(message, input, address - source.offset)
+      and (reader.reads_first
+        or source.area is :scratch
+        or output_at(message, plan, reader, address) is none)
+  }
 }
 
-// Returns the offset in the request of the byte that an address holds after the actions, or -1 if
-// it holds something else.
-pub spec fn origin(message: Message, plan: Plan, done: [Action], area: Area, address: Int) -> Int {
+// Once the work is done, each reply field is intact, and the rest of the reply is zero.
+pub spec fn ends_with_reply(message: Message, plan: Plan) -> Bool {
+  every address in 0..plan.reply_size {
+    is_reply_byte(message, plan, address, origin(message, plan, plan.actions, :buffer, address))
+  }
+}
+
+pub spec fn is_reply_byte(message: Message, plan: Plan, address: Int, byte: Origin) -> Bool {
+  match byte {
+    :result(field, index) => {
+      covers(message, plan, field, address) and index == address - plan.offsets[field]
+    }
+    :zero => every field in 0..message.reply.size { not covers(message, plan, field, address) }
+    :request(_) | :junk => false
+  }
+}
+
+// Where a byte came from. `request` has the address that it was at when the request arrived.
+pub spec type Origin = request(address: Int) | result(field: Int, index: Int) | zero | junk
+
+pub spec fn byte_of(message: Message, id: FieldId, index: Int) -> Origin {
+  match id {
+    :request(field) => :request((message.request.get(field)?.offset else 0) + index)
+    :reply(field) => :result(field, index)
+  }
+}
+
+// Returns the origin of the byte that an address holds after the actions.
+pub spec fn origin(
+  message: Message,
+  plan: Plan,
+  done: [Action],
+  area: Area,
+  address: Int,
+) -> Origin {
   decreases (done.size, max(address, 0))
 
-  last = done.last() else return if area is :buffer { address } else { -1 }
+  last = done.last() else return if area is :buffer { :request(address) } else { :junk }
   before = done[..done.size - 1]
   match last {
     :save(field, from, to)
-        if area is :scratch
-          and field < message.request.size
-          and to <= address < to + message.request[field].size => {
+        if area is :scratch and to <= address < to + size_of(message, :request(field)) => {
       // A copy goes from the lowest byte up, so it may have replaced this byte's source already.
       source = from.offset + address - to
       if from.area is :scratch and to <= source < address {
@@ -96,25 +156,24 @@ pub spec fn origin(message: Message, plan: Plan, done: [Action], area: Area, add
         origin(message, plan, before, from.area, source)
       }
     }
-    :run(step, _) if area is :buffer and is_written(message, plan, step, address) => -1
-    :zero(offset, size) if area is :buffer and offset <= address < offset + size => -1
+    :run(index, _)
+        if area is :buffer
+          and message.steps.get(index) is some(step)
+          and output_at(message, plan, step, address) is some(field) => {
+      :result(field, address - plan.offsets[field])
+    }
+    :zero(offset, size) if area is :buffer and offset <= address < offset + size => :zero
     else => origin(message, plan, before, area, address)
   }
 }
 
-pub spec fn is_written(message: Message, plan: Plan, step: Size, address: Int) -> Bool {
-  step < message.steps.size
-    and any field in message.steps[step].outputs { covers(message, plan, field, address) }
+// Returns the reply field that the step writes at an address, if there is one.
+pub spec fn output_at(message: Message, plan: Plan, step: Step, address: Int) -> Size? {
+  at = try step.outputs.find_where(field => covers(message, plan, field, address))
+  step.outputs[at]
 }
 
-pub spec fn covers(message: Message, plan: Plan, field: Size, address: Int) -> Bool {
-  field < min(plan.offsets.size, message.reply.size)
+pub spec fn covers(message: Message, plan: Plan, field: Int, address: Int) -> Bool {
+  0 <= field < min(plan.offsets.size, message.reply.size)
     and plan.offsets[field] <= address < plan.offsets[field] + message.reply[field].size
-}
-
-pub spec fn is_safe(message: Message, plan: Plan) -> Bool {
-  keeps_pins(message, plan) and fits_reply(message, plan) and every at, action in plan.actions {
-    stays_inside(message, plan, action)
-      and loses_no_input(message, plan, plan.actions[..at], action)
-  }
 }
