@@ -25,6 +25,9 @@ pub type CheckedPlan {
 
 pub fn plan_message(message: Message, effort: Effort) -> CheckedPlan {
   claim if succeeds { result.message == message }
+  claim if succeeds {
+    any trial.check(_, tried) returned _ { tried == result.plan }
+  }
 
   holes = packing.holes(message)
   offsets = packing.first_offsets(message, holes, effort * packing_budget)
