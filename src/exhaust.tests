@@ -3,7 +3,7 @@ import ./assemble
 import ./audit
 import ./model
 import ./packing
-import ./samples { random_message, solvable_message }
+import ./samples { Shape, planted_message, random_message, solvable_message }
 
 // Starts from the first layout that fits, so that annealing can't hide a layout that's skipped.
 fn search_alone(message: Message, budget: Int) -> (Solution, Bool) {
@@ -47,4 +47,40 @@ test "it agrees on a fixed run of messages, of which many need scratch" {
   }
 
   expect with_scratch >= 40
+}
+
+test "it agrees with the model on messages of 20 to 64 fields" (seed: u64) {
+  message = planted_message(seed, each(samples.narrow_shapes)).message
+  (best, is_finished) = search_alone(message, 100_000_000)
+  expect is_finished
+  expect model.best_sizes_of_large(message) == (best.score.scratch, best.score.reply_size)
+}
+
+// If the first layout were always the best, a search that stopped too soon would go unnoticed.
+test "it agrees on a fixed run of large messages, most of which it has to improve" {
+  shape = each(samples.narrow_shapes)
+  var improved = 0
+  for seed in 0..10 {
+    message = planted_message(u64(seed), shape).message
+    (best, is_finished) = search_alone(message, 100_000_000)
+    expect is_finished
+    expect model.best_sizes_of_large(message) == (best.score.scratch, best.score.reply_size)
+    improved += Int(0 < best.score.scratch < search_alone(message, 0).0.score.scratch)
+  }
+
+  expect improved >= 4
+}
+
+test "wherever its budget runs out, it doesn't say that it finished with the wrong answer" {
+  message =
+    planted_message(each(1, 2, 3), Shape { fields: 20, free: 4, lanes: 3, saved: 20 }).message
+  expected = model.best_sizes_of_large(message)
+  var verdicts = Set<Bool>()
+  for power in 0..24 {
+    (best, is_finished) = search_alone(message, 1 << power)
+    expect not is_finished or expected == (best.score.scratch, best.score.reply_size)
+    verdicts.add(is_finished)
+  }
+
+  expect verdicts.size == 2
 }

@@ -115,3 +115,84 @@ pub fn solvable_message(seed: u64, field_count: Int) -> Message {
   rng.shuffle(edit steps)
   message_from(owners.size, lines + steps.join(""))
 }
+
+pub data Shape {
+  fields: Int,  // in the request, and in the reply
+  free: Int,    // reply fields that aren't pinned
+  lanes: Int,   // Each step reads the latest result in its lane, so fewer lanes allow fewer orders.
+  saved: Int,   // request fields that steps go on reading after the hidden plan overwrites them
+}
+
+// These have few enough layouts and orders for the model to find their least scratch.
+pub const narrow_shapes: List<Shape> = [
+  Shape { fields: 20, free: 4, lanes: 3, saved: 20 },
+  Shape { fields: 20, free: 2, lanes: 5, saved: 6 },
+  Shape { fields: 24, free: 5, lanes: 1, saved: 12 },
+  Shape { fields: 40, free: 3, lanes: 2, saved: 8 },
+  Shape { fields: 64, free: 3, lanes: 2, saved: 64 },
+]
+
+// A message, and the offsets and step order of one plan for it.
+pub data Planted { message: Message, offsets: List<Int>, order: List<Int> }
+
+// Makes a large message around a hidden plan. Its reply has a few spare bytes.
+pub fn planted_message(seed: u64, shape: Shape) -> Planted {
+  var rng = random.new(seed), lines = "", owners = List<Int>()
+  indexes = List.filled_by(shape.fields, index => index)
+  for index in indexes {
+    size = rng.between(1, 4)
+    lines.add("request in{index} {size};")
+    owners.grow_by(size, index)
+  }
+
+  sizes = indexes.map(_ => rng.between(1, 4))
+  free = rng.sample(indexes, shape.free)
+  gaps = rng.sample(indexes, 2)
+  var offsets = List.filled(shape.fields, 0), end = 0
+  for field in shuffled(indexes, edit rng) {
+    offsets[field] = end
+    end += sizes[field] + Int(gaps.has(field))
+  }
+
+  lines.add("max_reply {end};")
+  for field, size in sizes {
+    lines.add("reply out{field} {size}{if free.has(field) { "" } else { " at {offsets[field]}" }};")
+  }
+
+  owners.grow_to(end, -1)
+  saved = rng.sample(indexes, shape.saved)
+  var readable = copy indexes, unwritten = shuffled(indexes, edit rng), steps = List<Text>()
+  var latest = List<Text>.filled(shape.lanes, "")
+  while not unwritten.is_empty() {
+    outputs = unwritten.split_off(max(unwritten.size - 1 - Int(rng.chance(0.1)), 0))
+    reads_first = rng.chance(0.3)
+    before = copy readable
+    for field in outputs {
+      overwritten = owners[offsets[field]..][..sizes[field]]
+      readable.retain(input => saved.has(input) or not overwritten.has(input))
+    }
+
+    choices = if reads_first { before[..] } else { readable[..] }
+    inputs = rng.sample(choices, min(rng.between(1, 3), choices.size)).map(input => "in{input}")
+    lane = steps.size % shape.lanes
+    results = outputs.map(field => "out{field}")
+    steps.push(
+      "step s{steps.size}{if reads_first { " reads_first" } else { "" }}: "
+        + "{inputs.join(" ")} {latest[lane]} -> {results.join(" ")};"
+    )
+    latest[lane] = results[0]
+  }
+
+  // The steps are listed a lane at a time, so that the listing doesn't give the order away.
+  ranks = shuffled(List.filled_by(shape.lanes, lane => lane), edit rng)
+  turns = List.filled_by(steps.size, turn => turn)
+  listed = turns.sorted_by(turn => ranks[turn % shape.lanes])
+  message = message_from(owners.size, lines + listed.map(turn => copy steps[turn]).join(""))
+  Planted { message, offsets, order: turns.sorted_by(position => listed[position]) }
+}
+
+fn shuffled(items: [Int], edit rng: random.Rng) -> List<Int> {
+  var result = copy items
+  rng.shuffle(edit result)
+  result
+}
