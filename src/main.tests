@@ -95,3 +95,22 @@ test "bad input is refused" with scenarios {
     expect run_command("--effort 0").exit_code == 2
   })
 }
+
+test "it says when it isn't sure of the least, and reserves the most" with scenarios {
+  var input = "buffer 65; message small; request a 1; reply x 1 at 0; step s: a -> x; message large"
+  var names = ""
+  for index in 0..65 {
+    input.add("; request in{index} 1")
+    names.add(" in{index}")
+  }
+
+  input.add("; reply x 3 at 0; step s:{names} -> x; message empty")
+  with_tool(() => {
+    expect run_lines(input).stdout.lines().filter(line => line.trim().starts_with("scratch")) == [
+      "  scratch: 1 byte, the least possible",
+      "  scratch: 3 bytes, the least found",
+      "  scratch: 0 bytes, the least possible",
+      "scratch to reserve: 3 bytes",
+    ]
+  })
+}

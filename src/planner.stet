@@ -37,7 +37,10 @@ pub fn plan_message(message: Message, effort: Effort) -> CheckedPlan {
   plan = assemble.plan(message, best.offsets, best.order)
   audit.check(message, plan)
   trial.check(message, plan)
-  CheckedPlan { message, plan, is_least_scratch: is_finished or plan.scratch_size == 0 }
+
+  // The search only ruled out plans that beat its own score, so this plan has to meet that score.
+  floor = if is_finished { best.score.scratch } else { 0 }
+  CheckedPlan { message, plan, is_least_scratch: plan.scratch_size == floor }
 }
 
 // A reply with few fields has few layouts, and the exhaustive search will cover them anyway.

@@ -1,6 +1,6 @@
 import ./model
 import ./packing { Problem }
-import ./samples { planted_message, random_message, solvable_message }
+import ./samples { Shape, message_from, planted_message, random_message, solvable_message }
 
 test "a small message gets the least scratch, and then the shortest reply" (seed: u64) {
   message = random_message(seed, 4, 4)
@@ -25,4 +25,65 @@ test "a large message with few layouts and orders gets the least scratch too" (s
   expect checked.is_least_scratch
   expect model.best_sizes_of_large(message)
     == (Int(checked.plan.scratch_size), Int(checked.plan.reply_size))
+}
+
+// These have too many orders or layouts for the model, but any better plan would expose a mistake.
+const wide_shapes: List<Shape> = [
+  Shape { fields: 20, free: 0, lanes: 20, saved: 20 },
+  Shape { fields: 20, free: 7, lanes: 20, saved: 6 },
+  Shape { fields: 32, free: 10, lanes: 4, saved: 6 },
+  Shape { fields: 40, free: 5, lanes: 40, saved: 6 },
+  Shape { fields: 64, free: 5, lanes: 64, saved: 6 },
+  Shape { fields: 64, free: 12, lanes: 8, saved: 4 },
+]
+
+// Returns the scratch that a long anneal reaches, starting from the hidden plan's layout.
+fn rival_scratch(planted: samples.Planted) -> Int {
+  message = planted.message
+  offsets = planted.offsets.map(offset => Size(offset))
+  rival = anneal.search(message, Graph.new(message), packing.holes(message), offsets, 1_000_000)
+  order = rival.order.map(step => Int(step))
+  min(
+    model.scratch_for(message, planted.offsets, planted.order),
+    model.scratch_for(message, rival.offsets.map(offset => Int(offset)), order),
+  )
+}
+
+test "no rival beats a large plan that's called the least possible" {
+  shape = each(wide_shapes)
+  var ties = 0
+  for seed in 0..10 {
+    planted = planted_message(u64(seed), shape)
+    checked = plan_message(planted.message, 1)
+    if not checked.is_least_scratch { continue }
+    rival = rival_scratch(planted)
+    expect checked.plan.scratch_size <= rival
+    ties += Int(rival > 0 and rival == checked.plan.scratch_size)
+  }
+
+  // A tie shows that the rival would have noticed one byte too many.
+  expect ties >= 3
+}
+
+// Each result is pinned over the next step's input, and the last over the first's. So one of the
+// inputs has to be saved, and the smallest will do.
+fn ring(count: Int, smallest: Int) -> Message {
+  var lines = ""
+  for index in 0..count {
+    lines.add("request in{index} {if index == smallest { 2 } else { 3 }} at {3 * index};")
+    lines.add("reply out{index} 3 at {3 * ((index + 1) % count)};")
+    lines.add("step s{index}: in{index} -> out{index};")
+  }
+
+  message_from(3 * count, lines)
+}
+
+test "a ring of up to 64 fields is known to need just its smallest, wherever that is" {
+  count = each(20, 33, 64)
+  checked = plan_message(ring(count, each(0..count)), 1)
+  expect checked.is_least_scratch and checked.plan.scratch_size == 2
+}
+
+test "a larger ring isn't" {
+  expect not plan_message(ring(65, each(0, 64)), 1).is_least_scratch
 }
