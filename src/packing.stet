@@ -1,5 +1,5 @@
 // Fits the reply's free fields around the pinned ones, with no regard for the request.
-import ./message { Message }
+import ./message { Message, has_no_repeats }
 
 pub type Problem =
   | pin_outside(field: Size)
@@ -8,19 +8,53 @@ pub type Problem =
   | no_arrangement  // The bytes add up, but the pins split them into holes of the wrong sizes.
   | gave_up         // There may or may not be an arrangement.
 
+// What the problem says about the message is so. Whether an arrangement exists is only tested.
+pub spec fn is_real(message: Message, problem: Problem) -> Bool {
+  match problem {
+    :pin_outside(field) =>
+      pinned_range(message, field) is some((_, end)) and end > message.max_reply
+    :pins_overlap(first, second) => {
+      first != second
+        and pinned_range(message, first) is some((start, end))
+        and pinned_range(message, second) is some((other_start, other_end))
+        and start < other_end
+        and other_start < end
+    }
+    :too_large(total) =>
+      total == message.reply.sum(field => field.size) and total > message.max_reply
+    :no_arrangement | :gave_up => true
+  }
+}
+
+pub spec fn pinned_range(message: Message, index: Size) -> (Int, Int)? {
+  field = try message.reply.get(index)
+  pin = try field.pin
+  (pin, pin + field.size)
+}
+
 // A stretch of the reply that no pinned field covers.
 pub data Hole { start: Size, end: Size }
 
 // Returns the holes in order of offset.
 pub fn holes(message: Message) -> List<Hole> {
+  claim if fails problem { is_real(message, problem) }
+
   var pins = List<(Size, Size)>()
   for index, field in message.reply {
+    invariant every (offset, pinned) in pins {
+      pinned < index and message.reply[pinned].pin == offset
+    }
+
+    invariant has_no_repeats(pins)
+
     if field.pin is some(offset) { pins.push((offset, index)) }
   }
 
   pins.sort()
   var found = List<Hole>(), start: Size = 0
   for at, (offset, field) in pins {
+    invariant start == if at == 0 { 0 } else { pins[at - 1].0 + message.reply[pins[at - 1].1].size }
+
     if offset < start { fail Problem.pins_overlap(pins[at - 1].1, field) }
     if offset > start { found.push(Hole { start, end: offset }) }
     start = offset + message.reply[field].size
@@ -33,6 +67,8 @@ pub fn holes(message: Message) -> List<Hole> {
 
 // Returns an offset for every reply field. `budget` limits the work that's spent on backtracking.
 pub fn first_offsets(message: Message, reply_holes: [Hole], budget: Int) -> List<Size> {
+  claim if fails problem { is_real(message, problem) }
+
   total = message.reply.sum(field => Int(field.size))
   if total > message.max_reply { fail Problem.too_large(total) }
 

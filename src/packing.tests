@@ -1,4 +1,5 @@
-import ./samples { message_from }
+import random
+import ./samples { Shape, message_from, planted_message }
 
 // Each field is a size, which may be followed by a pin.
 fn pack(buffer_size: Int, fields: [Str], budget: Int = 1_000_000) -> List<Size> {
@@ -51,4 +52,47 @@ test "it finds an arrangement just when there is one" (items: [Small; 6], spaces
   } else {
     expect choose_holes(sizes, rooms, 1_000_000) fails :no_arrangement
   }
+}
+
+// Cuts each room into pieces, so that the pieces fill the rooms exactly.
+fn cut_rooms(seed: u64, room_count: Int) -> (List<Int>, List<Int>) {
+  var rng = random.new(seed), sizes = List<Int>(), rooms = List<Int>()
+  for _ in 0..room_count {
+    pieces = List.filled_by(rng.between(1, 5), _ => rng.between(2, 12))
+    rooms.push(pieces.sum())
+    sizes.append(pieces)
+  }
+
+  (sizes.sorted().reversed(), rooms)
+}
+
+// Exact packing can outlast any budget, so it may give up, but it can't say that there's no way.
+test "pieces that fill up to eight holes exactly are never said not to fit" {
+  room_count = each(4, 6, 8)
+  var backtracked = 0
+  for seed in 0..30 {
+    (sizes, rooms) = cut_rooms(u64(seed), room_count)
+    chosen = choose_holes(sizes, rooms, 200_000) catch problem {
+      expect problem is :gave_up
+      continue
+    }
+
+    var left = copy rooms
+    for item, hole in chosen { left[hole] -= sizes[item] }
+    expect left.all(room => room == 0)
+    backtracked += Int((choose_holes(sizes, rooms, 0) catch _ { List<Int>() }).is_empty())
+  }
+
+  expect backtracked >= 10
+}
+
+test "a large reply that's known to fit is never said not to" (seed: u64) {
+  (fields, free) = each((20, 10), (20, 16), (64, 20), (64, 56))
+  message = planted_message(seed, Shape { fields, free, lanes: 1, saved: 0 }).message
+  offsets = first_offsets(message, holes(message), 200_000) catch problem {
+    expect problem is :gave_up
+    return
+  }
+
+  expect offsets.size == fields
 }

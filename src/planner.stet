@@ -29,6 +29,8 @@ pub fn plan_message(message: Message, effort: Effort) -> CheckedPlan {
     any trial.check(_, tried) returned _ { tried == result.plan }
   }
 
+  claim if fails packing.Problem(problem) { packing.is_real(message, problem) }
+
   holes = packing.holes(message)
   offsets = packing.first_offsets(message, holes, effort * packing_budget)
   graph = Graph.new(message)
