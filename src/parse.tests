@@ -1,3 +1,5 @@
+import random
+
 const header = "buffer 16\nmessage m\nrequest a 4\nreply x 4\n"
 
 // Returns what's wrong with the lines that follow a valid header of four lines.
@@ -82,4 +84,46 @@ test "a bad step is refused" {
   expect mistake_in("step s: -> x\nstep t: -> x") == "6: `x` is written twice"
   expect mistake_in("reply y 1\nstep s: -> x\nstep s: -> y") == "7: the name `s` is already used"
   expect mistake_in("") == "2: no step writes `x`"
+}
+
+// The proofs start from a Message, so they can't see a size, a pin or an input that's misread.
+test "a generated description is read as it was written" (seed: u64) {
+  var rng = random.new(seed), source = "buffer 100000\nmessage m\n", end = 0
+  var request = List<RequestField>(), reply = List<ReplyField>(), steps = List<Step>()
+  var readable = List<(Text, FieldId)>()
+  for index in 0..rng.below(80) {
+    (gap, size) = (rng.below(2) * rng.below(300), rng.between(1, 300))
+    source.add("request in{index} {size}{if gap > 0 { " at {end + gap}" } else { "" }}\n")
+    request.push(RequestField { name: "in{index}", size, offset: end + gap })
+    readable.push(("in{index}", :request(index)))
+    end += gap + size
+  }
+
+  for index in 0..rng.below(80) {
+    inputs = rng.sample(readable, rng.between(0, min(readable.size, 5)))
+    outputs = List<Size>.filled_by(rng.between(1, 3), at => reply.size + at).reversed()
+    for field in outputs.reversed() {
+      size = rng.between(1, 300)
+      pin: Offset? = if rng.chance(0.5) { rng.below(100_000) } else { none }
+      source.add(
+        "reply out{field} {size}{if pin is some(at) { " at 0x{at.hex(1)}" } else { "" }}\n"
+      )
+      reply.push(ReplyField { name: "out{field}", size, pin })
+      readable.push(("out{field}", :reply(field)))
+    }
+
+    reads_first = rng.chance(0.5)
+    source.add("step s{index}{if reads_first { " reads_first" } else { "" }}:")
+    for (name, _) in inputs { source.add(" {name}") }
+    source.add(" -> {outputs.map(field => "out{field}").join(" ")}\n")
+    steps.push(Step {
+      name: "s{index}",
+      inputs: inputs.map(input => input.1),
+      outputs,
+      reads_first,
+    })
+  }
+
+  [read] = messages(source) else panic("expected one message")
+  expect read.request == request and read.reply == reply and read.steps == steps
 }

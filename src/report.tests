@@ -1,6 +1,6 @@
 // Follows the printed plan as an engineer would, and knows nothing about it but its text.
 import ./planner
-import ./samples { message_from, random_message }
+import ./samples { Shape, message_from, planted_message, random_message }
 
 // Each byte holds a label, such as "amount 2".
 type Chip { areas: Map<Text, List<Text>> }
@@ -46,6 +46,7 @@ fn Chip.run_step(edit self, message: Message, name: Str, operands: Str) {
   }
 
   for at, id in step.inputs {
+    expect inputs[at].0 == message.name_of(id)
     expect @read(inputs[at].1) == labels(message.name_of(id), message.size_of(id))
   }
 
@@ -98,6 +99,31 @@ fn follow(message: Message, text: Str) {
 
   expect placed == message.reply.size and expected.size <= message.max_reply
   expect chip.areas["buffer"][..expected.size] == expected
+  expect expected.last() != "0"
+  expect text.lines().count(line => line.starts_with("    run ")) == message.steps.size
+  expect_saves_are_used(message, text)
+}
+
+// A field is saved just once, and only if it's read after it would have been overwritten.
+fn expect_saves_are_used(message: Message, text: Str) {
+  var saved = Set<Text>(), overwritten = Set<Text>(), needed = Set<Text>()
+  for line in text.lines() {
+    match line.words().list() {
+      ["save", name, ..] => { expect saved.add(name.trim_suffix(":")) }
+      ["run", name, ..] => {
+        step = message.steps.first_where(each => "{each.name}:" == name) else panic("{line}")
+        if not step.reads_first { overwritten.add_all(saved) }
+        for input in step.inputs {
+          if overwritten.has(message.name_of(input)) { needed.add(message.name_of(input)) }
+        }
+
+        overwritten.add_all(saved)
+      }
+      else => {}
+    }
+  }
+
+  expect needed == saved
 }
 
 test "the printed plan builds the reply within the printed sizes" (seed: u64) {
@@ -126,4 +152,16 @@ test "so does one whose move overlaps itself" {
   text = plans([planner.plan_message(message, 1)])
   expect text.contains("move b: scratch[1..4] -> scratch[0..3]")
   follow(message, text)
+}
+
+test "so do large ones, with many moves between them" {
+  var moves = 0
+  for seed in 0..20 {
+    message = planted_message(u64(seed), Shape { fields: 40, free: 2, lanes: 2, saved: 40 }).message
+    text = plans([planner.plan_message(message, 1)])
+    follow(message, text)
+    moves += text.count("    move ")
+  }
+
+  expect moves >= 20
 }
