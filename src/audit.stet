@@ -58,7 +58,6 @@ pub fn check(message: Message, plan: Plan) {
   for at, action in plan.actions {
     // The labels stay true, so a read that finds the right labels finds the field's own bytes.
     invariant memory.follows(message, plan, plan.actions[..at])
-    invariant has_run.size == message.steps.size
     invariant every step, ran in has_run { rules.run_count(plan.actions[..at], step) == Int(ran) }
 
     memory.perform(message, plan, at)

@@ -29,8 +29,6 @@ pub proof fn matches_two_buffers(message: Message, plan: Plan, code: Code, start
     == in_two_buffers(message, plan, code, start.buffer, message.steps)
 
   reply = in_two_buffers(message, plan, code, start.buffer, message.steps)
-  prove message.steps[..message.steps.size] == message.steps
-  prove plan.actions[..plan.actions.size] == plan.actions
   two_buffers_settle(message, plan, code, start.buffer, message.steps.size)
   one_buffer_agrees(message, plan, code, start, reply, plan.actions.size)
 }

@@ -63,19 +63,14 @@ proof fn one_buffer_agrees(
   if count > 0 {
     one_buffer_agrees(message, plan, code, start, reply, count - 1)
     earlier = plan.actions[..count - 1]
-    prove done[..done.size - 1] == earlier
     before = in_one_buffer(message, plan, code, start, earlier)
-    prove rules.stays_inside(message, plan, plan.actions[count - 1])
-    prove rules.loses_no_input(message, plan, earlier, plan.actions[count - 1])
     match plan.actions[count - 1] {
       :save(field, from, to) => {
         size = rules.size_of(message, :request(field))
         copy_agrees(message, plan, start.buffer, reply, done, before, field, from, to, size)
       }
       :run(index, sources) => {
-        step = message.steps[index]
         sees_same_inputs(message, plan, code, start.buffer, reply, earlier, before, index, sources)
-        prove is_settled(message, plan, code, start.buffer, reply, step)
       }
       :zero(_, _) => {}
     }
@@ -169,10 +164,8 @@ proof fn two_buffers_settle(message: Message, plan: Plan, code: Code, request: [
   if count > 0 {
     two_buffers_settle(message, plan, code, request, count - 1)
     last = message.steps[count - 1]
-    prove message.steps[..count][..count - 1] == message.steps[..count - 1]
     before = in_two_buffers(message, plan, code, request, message.steps[..count - 1])
     inputs = inputs_of(message, plan, last, request, before)
-    prove reply == with_results(message, plan, code, last, inputs, before)
     prove every at in 0..count {
       is_settled(message, plan, code, request, reply, message.steps[at])
     } by {
@@ -184,10 +177,6 @@ proof fn two_buffers_settle(message: Message, plan: Plan, code: Code, request: [
           }
         } by {
           if rules.output_at(message, plan, message.steps[at], address) is some(field) {
-            prove has_writer(message.steps[..count - 1], field) by {
-              prove message.steps[..count - 1][at] == message.steps[at]
-            }
-
             spares_result(message, plan, count - 1, field, address)
           }
         }
@@ -218,7 +207,6 @@ proof fn keeps_inputs(
   prove every at in 0..step.inputs.size { after[at] == before[at] } by {
     if step.inputs[at] is :reply(field) {
       prove has_writer(message.steps[..reader], field)
-      prove has_writer(message.steps[..writer], field)
       prove every byte in 0..before[at].size { after[at][byte] == before[at][byte] } by {
         spares_result(message, plan, writer, field, plan.offsets[field] + byte)
       }
