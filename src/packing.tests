@@ -86,13 +86,8 @@ test "pieces that fill up to eight holes exactly are never said not to fit" {
   expect backtracked >= 10
 }
 
-test "a large reply that's known to fit is never said not to" (seed: u64) {
+test "a large reply that's known to fit is fitted" (seed: u64) {
   (fields, free) = each((20, 10), (20, 16), (64, 20), (64, 56))
   message = planted_message(seed, Shape { fields, free, lanes: 1, saved: 0 }).message
-  offsets = first_offsets(message, holes(message), 200_000) catch problem {
-    expect problem is :gave_up
-    return
-  }
-
-  expect offsets.size == fields
+  expect first_offsets(message, holes(message), 20_000_000) succeeds
 }
