@@ -3,6 +3,7 @@
 ## Open questions
 - **May a reply have gaps?** The spec doesn't say. Here it may, since it says to use scratch only when necessary, and a gap can make scratch unnecessary. The planner wants the least scratch first, and the shortest reply second. `max_reply` caps the length where gaps aren't wanted.
 - **May a step overwrite its own inputs?** The spec only protects "a later step". A step on a small chip often writes as it reads, so here it may not, unless it's marked `reads_first`.
+- **When is a save "necessary"?** Here, when the chosen offsets and order would otherwise lose the field. The planner wants the least scratch at any one time, and not the fewest saves, so another plan with the same scratch may save fewer fields.
 
 ## Rules that must always hold
 1. No request byte is overwritten while a step still needs it, unless it was saved first.

@@ -70,11 +70,25 @@ At the default effort, a message takes up to about a second. One with 65,536 fie
 | 5 | A plan failed its checks, which is a bug in replyplan. |
 
 ## What's proved, checked and tested
-**Checked on every run.** The search isn't proved. Instead, each plan is audited byte by byte before it's printed. It's proved (src/rules.stet) that in a plan that passes:
-- each step that it runs finds the original bytes of every request field that it reads, in the buffer or in scratch, and its results don't go over them unless it's `reads_first`
-- pinned fields keep their offsets, and every field is inside the reply, which is within its limit
-- no save or move writes past the reported scratch size
+**Checked on every run.** The search isn't proved. Instead, each plan is audited byte by byte, and isn't printed unless it passes. It's proved that in a plan that passes (src/rules.stet):
+- each step runs exactly once
+- each step finds every field that it reads intact, whether that's a request field, in the buffer or in scratch, or another step's result. Its own results don't go over them unless it's `reads_first`. A `save` or a `move` counts as copying a byte at a time, from the lowest up
+- pinned fields keep their offsets
+- in the end, the reply's fields are intact and apart, its gaps are zero, and it's no longer than `max_reply`
+- nothing is read or written outside the chip's buffer, or past the plan's scratch size
 
-**Also checked on every run, by code that's only tested:** that each step runs once, after the steps whose results it reads, that reply fields stay intact and gaps are cleared, and that the reply equals the two-buffer reply for four sample requests. A hash stands in for each step, so the chip's own code has to read and write only what you listed.
+It's also proved that such a plan leaves exactly the reply that a chip with two buffers would build in the same layout (src/chip.stet). That holds for any request, whatever else is in memory, and whatever the steps compute. It does assume that your code for a step writes all of its listed results and nothing else, that they depend only on its listed inputs, and that it really reads first if you marked it so. Each plan is also run both ways on four sample requests, with a hash standing in for each step.
 
-**Only tested:** reading the file; that the printed text says what the plan does; that a plan is found when there is one; and that "the least possible" and "can't fit" are true. The last three are compared with a planner that tries every offset and order, on small messages.
+**Proved for every file that's accepted** (src/message.stet): the request's fields are in order, apart and inside the buffer, `max_reply` is within the buffer, exactly one step writes each reply field, and it's listed before any step that reads that field.
+
+**Proved of a refusal** (src/packing.stet): if the reason is that two pins overlap, that a pin goes past the reply's limit, or that the fields add up to too much, then that's so.
+
+**Only tested.** The proofs start from the message as it was read, and stop at the plan or the reason before it's put into words. None of them says that a plan is found.
+
+| What | How it's tested |
+|-|-|
+| The file is read as it was written | Examples, and generated descriptions |
+| The printed text says what the plan does, and each save in it is needed | A test follows the text as an engineer would, on messages of up to 40 fields a side |
+| "Scratch to reserve" is the most that any message needs | Examples |
+| A plan is found when there is one, and "can't be fitted around the pinned ones" is true | Against a planner that tries every offset and order, on up to 4 fields a side. Larger replies, of up to 64 fields, are made so that they're known to fit |
+| "The least possible" is true | Against that same planner. On 20 to 64 fields, against an exact model, where at most 5 fields are free and the steps form at most 5 chains, and on rings of pinned fields whose answer is known. With up to 12 free fields or with independent steps, only that neither a hidden plan nor a long random search beats it |
