@@ -87,3 +87,12 @@ test "a ring of up to 64 fields is known to need just its smallest, wherever tha
 test "a larger ring isn't" {
   expect not plan_message(ring(65, each(0, 64)), 1).is_least_scratch
 }
+
+test "a reply of many fields goes beside its request when there's room" {
+  var lines = "request record 200;"
+  for index in 0..65 {
+    lines.add("reply out{index} 4; step s{index}: record -> out{index};")
+  }
+
+  expect plan_message(message_from(460, lines), 100).plan.scratch_size == 0
+}
