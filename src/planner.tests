@@ -96,3 +96,25 @@ test "a reply of many fields goes beside its request when there's room" {
 
   expect plan_message(message_from(460, lines), 100).plan.scratch_size == 0
 }
+
+// These hold for "the least found" too, so they bound what an unfinished search may ask for.
+test "free fields that fit where no step reads cost no scratch" (seed: u64) {
+  (request_count, free_count) = each((1, 70), (70, 4), (30, 30), (200, 200))
+  planted = samples.roomy_message(seed, request_count, free_count, 0)
+  expect plan_message(planted.message, 1).plan.scratch_size == 0
+}
+
+fn expect_no_worse_than_hidden(planted: samples.Planted) {
+  expect plan_message(planted.message, 1).plan.scratch_size
+    <= model.scratch_for(planted.message, planted.offsets, planted.order)
+}
+
+test "they add nothing to the scratch that the pins need" (seed: u64) {
+  (request_count, free_count, pin_count) = each((2, 70, 1), (70, 4, 3), (30, 30, 8))
+  expect_no_worse_than_hidden(samples.roomy_message(seed, request_count, free_count, pin_count))
+}
+
+test "a reply that nearly fits after its request saves no more than it overlaps" (seed: u64) {
+  (request_count, reply_count) = each((4, 70), (70, 8), (30, 30))
+  expect_no_worse_than_hidden(samples.nearly_roomy_message(seed, request_count, reply_count))
+}

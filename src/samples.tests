@@ -191,6 +191,68 @@ pub fn planted_message(seed: u64, shape: Shape) -> Planted {
   Planted { message, offsets, order: turns.sorted_by(position => listed[position]) }
 }
 
+// Makes a message whose buffer has a stretch that no step reads, which is before, among or after
+// the inputs and just holds the free fields. The hidden plan puts them there.
+pub fn roomy_message(seed: u64, request_count: Int, free_count: Int, pin_count: Int) -> Planted {
+  var rng = random.new(seed), lines = "", end = 0
+  var free_offsets = List<Int>(), offsets = List<Int>()
+  sizes = List.filled_by(free_count, _ => rng.between(1, 12))
+  stretch_before = rng.between(0, request_count)
+  pinned_over = rng.sample(List.filled_by(request_count, index => index), pin_count)
+  for index in 0..=request_count {
+    if index == stretch_before {
+      if rng.chance(0.5) { lines.add("request padding {sizes.sum()} at {end};") }
+      free_offsets = List.filled_by(free_count, field => end + sizes[..field].sum())
+      end += sizes.sum()
+    }
+
+    if index == request_count { break }
+    size = rng.between(1, 12)
+    lines.add("request in{index} {size} at {end};")
+    if pinned_over.has(index) {
+      lines.add("reply out{offsets.size} {size} at {end};")
+      offsets.push(end)
+    }
+
+    end += size + Int(rng.chance(0.1))
+  }
+
+  for field, size in sizes { lines.add("reply out{pin_count + field} {size};") }
+  lines.add(steps_reading_widely(edit rng, request_count, pin_count + free_count))
+  order = List.filled_by(pin_count + free_count, step => step)
+  Planted { message: message_from(end, lines), offsets: offsets + free_offsets, order }
+}
+
+// Makes a message whose buffer is a few bytes too small to hold the reply after the request. The
+// hidden plan puts the reply against the buffer's end.
+pub fn nearly_roomy_message(seed: u64, request_count: Int, reply_count: Int) -> Planted {
+  var rng = random.new(seed), lines = ""
+  request = List.filled_by(request_count, _ => rng.between(1, 12))
+  reply = List.filled_by(reply_count, _ => rng.between(1, 12))
+  for index, size in request { lines.add("request in{index} {size};") }
+  for index, size in reply { lines.add("reply out{index} {size};") }
+  lines.add(steps_reading_widely(edit rng, request_count, reply_count))
+  start = request.sum() - rng.between(1, min(request_count, reply_count))
+  Planted {
+    message: message_from(start + reply.sum(), lines),
+    offsets: List.filled_by(reply_count, field => start + reply[..field].sum()),
+    order: List.filled_by(reply_count, step => step),
+  }
+}
+
+// There's a step for each reply field. The last reads everything, as one that signs the reply does,
+// so no input is finished early.
+fn steps_reading_widely(edit rng: random.Rng, request_count: Int, reply_count: Int) -> Text {
+  inputs = List.filled_by(request_count, index => "in{index}")
+  results = List.filled_by(reply_count - 1, index => "out{index}")
+  var lines = ""
+  for index, output in results {
+    lines.add("step s{index}: {rng.sample(inputs, min(3, request_count)).join(" ")} -> {output};")
+  }
+
+  lines + "step sign: {(inputs + results).join(" ")} -> out{reply_count - 1};"
+}
+
 fn shuffled(items: [Int], edit rng: random.Rng) -> List<Int> {
   var result = copy items
   rng.shuffle(edit result)
