@@ -56,7 +56,7 @@ A step's results are kept off its own inputs, since it may write as it reads. Ma
 ## Reading a plan
 `buffer[2..8]` is bytes 2 to 7. `save` copies a field to scratch, `run` runs a step with its inputs where the line says, and `zero` clears a gap in the reply. `move` slides a saved field down within scratch to make room. Its ranges may overlap, so copy from the lowest byte up.
 
-The planner wants the least scratch, and then the shortest reply. "The least possible" means that no offsets and order need less scratch. "The least found" means that the search didn't finish, which is common beyond ten free fields when some scratch is needed. The plan is just as safe, and a higher `--effort` than the default of 100 may improve it. Beyond 64 request or reply fields, only a plan with no scratch is known to be the least.
+The planner wants the least scratch, and then the shortest reply. "The least possible" means that no offsets and order need less scratch. "The least found" means that the search didn't finish, which is common beyond ten free fields when some scratch is needed. The plan is just as safe, and a higher `--effort` than the default of 100 may improve it. Even then it has tried the free fields where no step reads or, if they don't fit there, at the far end of the buffer. Beyond 64 request or reply fields, only a plan with no scratch is known to be the least.
 
 At the default effort, a message takes up to about a second. One with 65,536 fields takes two, and one with 300,000 that are mostly saved takes twenty.
 
@@ -92,3 +92,4 @@ It's also proved that such a plan leaves exactly the reply that a chip with two 
 | "Scratch to reserve" is the most that any message needs | Examples |
 | A plan is found when there is one, and "can't be fitted around the pinned ones" is true | Against a planner that tries every offset and order, on up to 4 fields a side. Larger replies, of up to 64 fields, are made so that they're known to fit |
 | "The least possible" is true | Against that same planner. On 20 to 64 fields, against an exact model, where at most 5 fields are free and the steps form at most 5 chains, and on rings of pinned fields whose answer is known. With up to 12 free fields or with independent steps, only that neither a hidden plan nor a long random search beats it |
+| "The least found" is no worse than putting the free fields in spare room | On up to 200 fields a side, where one stretch that no step reads holds them all. On up to 70, where the buffer is a few bytes too short to hold the reply after the request |

@@ -103,6 +103,8 @@ pub fn free_fields(message: Message) -> List<Size> {
 
 // Bin packing, by first fit with backtracking. The sizes are in descending order.
 fn choose_holes(sizes: [Int], take rooms: List<Int>, budget: Int) -> List<Int> {
+  if sizes.sum() > rooms.sum() { fail Problem.no_arrangement }
+
   var chosen = List<Int>(), first_to_try = 0, work = 0
 
   // Each is a number of items placed and the sorted room that they left, in which the rest can't

@@ -1,13 +1,14 @@
 // Chooses a plan for a message. Nothing that the search proposes gets out without being checked.
-import ./anneal
+import ./anneal { Solution }
 import ./assemble
 import ./audit
 import ./exhaust
 import ./graph { Graph }
 import ./message { Message }
-import ./packing
+import ./packing { Hole }
 import ./plan { Plan }
 import ./rules
+import ./spare
 import ./trial
 
 // The searches count their work and don't watch the clock, so a file always gives the same plan.
@@ -34,7 +35,7 @@ pub fn plan_message(message: Message, effort: Effort) -> CheckedPlan {
   holes = packing.holes(message)
   offsets = packing.first_offsets(message, holes, effort * packing_budget)
   graph = Graph.new(message)
-  good = anneal.search(message, graph, holes, offsets, effort * annealing_budget(message))
+  good = good_solution(message, graph, holes, offsets, effort)
   (best, is_finished) = exhaust.search(message, graph, holes, good, effort * exhaustive_budget)
   plan = assemble.plan(message, best.offsets, best.order)
   audit.check(message, plan)
@@ -43,6 +44,25 @@ pub fn plan_message(message: Message, effort: Effort) -> CheckedPlan {
   // The search only ruled out plans that beat its own score, so this plan has to meet that score.
   floor = if is_finished { best.score.scratch } else { 0 }
   CheckedPlan { message, plan, is_least_scratch: plan.scratch_size == floor }
+}
+
+// Anneals from the first layout, which keeps the reply short. If that needs scratch, it also
+// anneals from one in the spare room.
+fn good_solution(
+  message: Message,
+  graph: Graph,
+  holes: [Hole],
+  first_layout: [Size],
+  effort: Effort,
+) -> Solution {
+  budget = effort * annealing_budget(message)
+  short = anneal.search(message, graph, holes, first_layout, budget)
+  if short.score.scratch == 0 { return short }
+
+  spare_layout = spare.offsets(message, graph, holes, effort * packing_budget) else return short
+  if spare_layout == first_layout { return short }
+  roomy = anneal.search(message, graph, holes, spare_layout, budget)
+  if roomy.score < short.score { roomy } else { short }
 }
 
 // A reply with few fields has few layouts, and the exhaustive search will cover them anyway.
