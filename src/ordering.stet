@@ -1,5 +1,6 @@
 // Decides exactly whether some step order stays within a scratch limit. Sets of steps and of
 // request fields are bit masks, so it takes at most 64 of each.
+import ./dead_ends { DeadEnds }
 import ./graph { Graph }
 import ./message { Message }
 
@@ -17,7 +18,7 @@ pub type OrderSearch {
   reads: [u64; max_members] = [0; max_members],
   needs: [u64; max_members] = [0; max_members],
   sizes: [Int; max_members] = [0; max_members],
-  dead_ends: Set<u64> = Set(),
+  dead_ends: DeadEnds<u64> = DeadEnds.new(state_bytes: 8),
 }
 
 pub data OutOfWork {}

@@ -1,4 +1,5 @@
 // Fits the reply's free fields around the pinned ones, with no regard for the request.
+import ./dead_ends { DeadEnds }
 import ./message { Message, has_no_repeats }
 
 pub type Problem =
@@ -109,7 +110,7 @@ fn choose_holes(sizes: [Int], take rooms: List<Int>, budget: Int) -> List<Int> {
 
   // Each is a number of items placed and the sorted room that they left, in which the rest can't
   // fit.
-  var dead_ends = Set<(Int, List<Int>)>()
+  var dead_ends = DeadEnds<(Int, List<Int>)>.new(state_bytes: 32 + 8 * rooms.size)
   while chosen.size < sizes.size {
     item = chosen.size
     is_known_dead = not dead_ends.is_empty() and dead_ends.has((item, rooms.sorted()))
