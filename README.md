@@ -58,7 +58,7 @@ A step's results are kept off its own inputs, since it may write as it reads. Ma
 
 The planner wants the least scratch, and then the shortest reply. "The least possible" means that no offsets and order need less scratch. "The least found" means that the search didn't finish, which is common beyond ten free fields when some scratch is needed. The plan is just as safe, and a higher `--effort` than the default of 100 may improve it. Even then it has tried the free fields where no step reads or, if they don't fit there, at the far end of the buffer. Beyond 64 request or reply fields, only a plan with no scratch is known to be the least.
 
-At the default effort, a message takes up to about a second. One with 65,536 fields takes two, and one with 300,000 that are mostly saved takes twenty.
+At the default effort, a message takes up to about a second. One with 65,536 fields takes two, and one with 300,000 that are mostly saved takes twenty. A higher effort takes longer in proportion, but the search stays under 512 MB.
 
 | Exit code | Meaning |
 |-|-|

@@ -1,4 +1,5 @@
-// The states that a search has ruled out, so that it needn't try them again.
+// The states that a search has ruled out, so that it needn't try them again. It forgets them when
+// it's full, which costs the search time but can't change its answer.
 
 // The most memory that a search spends on this, however long it runs.
 pub const max_bytes = 256 << 20
@@ -18,7 +19,10 @@ pub fn DeadEnds.is_empty(self) -> Bool { @states.is_empty() }
 
 pub fn DeadEnds.has(self, state: K) -> Bool { @states.has(state) }
 
-// Returns false if the state was already known.
-pub fn DeadEnds.add(edit self, take state: K) -> ignorable Bool { @states.put(state) }
+// Returns false only if the state has been added before.
+pub fn DeadEnds.add(edit self, take state: K) -> ignorable Bool {
+  if @states.size == @capacity { @states.clear() }
+  @states.put(state)
+}
 
 pub fn DeadEnds.clear(edit self) { @states.clear() }

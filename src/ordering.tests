@@ -9,6 +9,7 @@ test "it finds an order just when the limit allows one" (seed: u64) {
   offsets = packing.first_offsets(message, packing.holes(message), 1_000_000) catch _ { return }
   graph = Graph.new(message)
   var search = OrderSearch.new(message, graph, 1_000_000)
+  search.dead_ends = DeadEnds.new(8, memory: each(dead_ends.max_bytes, 0))
   for index, field in message.reply {
     (first, past) = message.request_under(offsets[index], field.size)
     for under in first..past { search.overwrites[graph.writers[index]] |= bit(under) }

@@ -103,17 +103,22 @@ pub fn free_fields(message: Message) -> List<Size> {
 }
 
 // Bin packing, by first fit with backtracking. The sizes are in descending order.
-fn choose_holes(sizes: [Int], take rooms: List<Int>, budget: Int) -> List<Int> {
+fn choose_holes(
+  sizes: [Int],
+  take rooms: List<Int>,
+  budget: Int,
+  memory: Size = dead_ends.max_bytes,
+) -> List<Int> {
   if sizes.sum() > rooms.sum() { fail Problem.no_arrangement }
 
   var chosen = List<Int>(), first_to_try = 0, work = 0
 
   // Each is a number of items placed and the sorted room that they left, in which the rest can't
   // fit.
-  var dead_ends = DeadEnds<(Int, List<Int>)>.new(state_bytes: 32 + 8 * rooms.size)
+  var ruled_out = DeadEnds<(Int, List<Int>)>.new(32 + 8 * rooms.size, memory)
   while chosen.size < sizes.size {
     item = chosen.size
-    is_known_dead = not dead_ends.is_empty() and dead_ends.has((item, rooms.sorted()))
+    is_known_dead = not ruled_out.is_empty() and ruled_out.has((item, rooms.sorted()))
     if not is_known_dead
         and rooms[first_to_try..].find_where(room => room >= sizes[item]) is some(at) {
       hole = first_to_try + at
@@ -126,7 +131,7 @@ fn choose_holes(sizes: [Int], take rooms: List<Int>, budget: Int) -> List<Int> {
       previous = chosen.pop() else fail Problem.no_arrangement
 
       // An item that follows an equal one hasn't tried the earlier holes, so it shows nothing.
-      if sizes[item - 1] != sizes[item] { dead_ends.add((item, rooms.sorted())) }
+      if sizes[item - 1] != sizes[item] { ruled_out.add((item, rooms.sorted())) }
       rooms[previous] += sizes[item - 1]
       first_to_try = previous + 1
       work += 2 * rooms.size + 16

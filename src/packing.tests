@@ -46,11 +46,12 @@ fn can_fit(sizes: [Int], rooms: [Int]) -> Bool {
 test "it finds an arrangement just when there is one" (items: [Small; 6], spaces: [Room; 3]) {
   sizes = items.map(size => Int(size)).sorted().reversed()
   var rooms = spaces.map(room => Int(room))
+  memory = each(dead_ends.max_bytes, 300)  // With the second, it can remember just two dead ends.
   if can_fit(sizes, rooms) {
-    for item, hole in choose_holes(sizes, rooms, 1_000_000) { rooms[hole] -= sizes[item] }
+    for item, hole in choose_holes(sizes, rooms, 1_000_000, memory) { rooms[hole] -= sizes[item] }
     expect rooms.all(room => room >= 0)
   } else {
-    expect choose_holes(sizes, rooms, 1_000_000) fails :no_arrangement
+    expect choose_holes(sizes, rooms, 1_000_000, memory) fails :no_arrangement
   }
 }
 
