@@ -58,7 +58,7 @@ A step's results are kept off its own inputs, since it may write as it reads. Ma
 
 The planner wants the least scratch, and then the shortest reply. "The least possible" means that no offsets and order need less scratch. "The least found" means that the search didn't finish, which is common beyond ten free fields when some scratch is needed. The plan is just as safe, and a higher `--effort` than the default of 100 may improve it. Even then it has tried the free fields where no step reads or, if they don't fit there, at the far end of the buffer. Beyond 64 request or reply fields, only a plan with no scratch is known to be the least.
 
-At the default effort, a message takes up to about a second. One with 65,536 fields takes two, and one with 300,000 that are mostly saved takes twenty. A higher effort takes longer in proportion, but the search stays under 512 MB.
+At the default effort, a message takes up to about a second. One with 65,536 fields takes up to three, and one with 300,000 that are mostly saved takes twenty. The checks add about a second for every 80 MB that the steps read in all. A higher effort takes longer in proportion, but the search stays under 512 MB.
 
 | Exit code | Meaning |
 |-|-|
@@ -83,7 +83,7 @@ It's also proved that such a plan leaves exactly the reply that a chip with two 
 
 **Proved of a refusal** (src/packing.stet): if the reason is that two pins overlap, that a pin goes past the reply's limit, or that the fields add up to too much, then that's so.
 
-**Only tested.** The proofs start from the message as it was read, and stop at the plan or the reason before it's put into words. None of them says that a plan is found.
+**Only tested.** The proofs start from the message as it was read, and stop at the plan or the reason before it's put into words. None of them says that a plan is found, or that its saves are needed.
 
 | What | How it's tested |
 |-|-|
@@ -93,3 +93,4 @@ It's also proved that such a plan leaves exactly the reply that a chip with two 
 | A plan is found when there is one, and "can't be fitted around the pinned ones" is true | Against a planner that tries every offset and order, on up to 4 fields a side. Larger replies, of up to 64 fields, are made so that they're known to fit |
 | "The least possible" is true | Against that same planner. On 20 to 64 fields, against an exact model, where at most 5 fields are free and the steps form at most 5 chains, and on rings of pinned fields whose answer is known. With up to 12 free fields or with independent steps, only that neither a hidden plan nor a long random search beats it |
 | "The least found" is no worse than putting the free fields in spare room | On up to 200 fields a side, where one stretch that no step reads holds them all. On up to 70, where the buffer is a few bytes too short to hold the reply after the request |
+| A long search stays under 512 MB | slow/memory.sh, which is run by hand. It's only proved that the number of dead ends that a search remembers has a limit |
