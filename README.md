@@ -56,7 +56,7 @@ A step's results are kept off its own inputs, since it may write as it reads. Ma
 ## Reading a plan
 `buffer[2..8]` is bytes 2 to 7. `save` copies a field to scratch, `run` runs a step with its inputs where the line says, and `zero` clears a gap in the reply. `move` slides a saved field down within scratch to make room. Its ranges may overlap, so copy from the lowest byte up.
 
-The planner wants the least scratch, and then the shortest reply. "The least possible" means that no offsets and order need less scratch. "The least found" means that the search didn't finish, which is common beyond ten free fields when some scratch is needed. The plan is just as safe, and a higher `--effort` than the default of 100 may improve it. Even then it has tried the free fields where no step reads or, if they don't fit there, at the far end of the buffer. Beyond 64 request or reply fields, only a plan with no scratch is known to be the least.
+The planner wants the least scratch, and then the shortest reply. "The least possible" means that no offsets and order need less scratch. "The least found" means that the search didn't finish, which is common beyond ten free fields when some scratch is needed. The plan is just as safe, and a higher `--effort` than the default of 100 may improve it. One layout that it tries puts the free fields on bytes that no step reads, or if they don't fit there, as late as `max_reply` allows. Beyond 64 request or reply fields, only a plan with no scratch is known to be the least.
 
 At the default effort, a message takes up to about a second. One with 65,536 fields takes up to three, and one with 300,000 that are mostly saved takes twenty. The checks add about a second for every 80 MB that the steps read in all. A higher effort takes longer in proportion, but the search stays under 512 MB.
 
