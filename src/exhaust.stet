@@ -30,7 +30,8 @@ pub fn search(
   take best: Solution,
   budget: Int,
 ) -> (Solution, Bool) {
-  if max(message.request.size, message.reply.size) > max_members { return (best, false) }
+  counts = [message.request.size, message.reply.size, message.steps.size]
+  if counts.any(count => count > max_members) { return (best, false) }
 
   orders = OrderSearch.new(message, graph, budget)
   var state = Search { message, graph, holes, orders, offsets: best.offsets, best }

@@ -46,11 +46,10 @@ pub spec fn can_run_as_listed(steps: [Step], request_count: Int, reply_count: In
   every index, step in steps { can_follow(steps[..index], step, request_count, reply_count) }
 }
 
-// The step reads only request fields and earlier results, and writes one or more new results.
+// The step reads only request fields and earlier results, and writes only new results, if any.
 pub spec fn can_follow(earlier: [Step], step: Step, request_count: Int, reply_count: Int) -> Bool {
   has_no_repeats(step.inputs)
     and has_no_repeats(step.outputs)
-    and step.outputs.size > 0
     and (every field in step.outputs { field < reply_count and not has_writer(earlier, field) })
     and every input in step.inputs { can_read(earlier, input, request_count, reply_count) }
 }

@@ -162,7 +162,7 @@ fn Draft.read_inputs(self, names: Str) -> List<FieldId> {
 }
 
 fn Draft.read_outputs(self, names: Str) -> List<Size> {
-  claim if succeeds { result.size > 0 and message.has_no_repeats(result) }
+  claim if succeeds { message.has_no_repeats(result) }
   claim if succeeds {
     every field in result { field < @reply.size and not @is_written[field] }
   }
@@ -177,7 +177,6 @@ fn Draft.read_outputs(self, names: Str) -> List<Size> {
     outputs.add(field)
   }
 
-  if outputs.is_empty() { fail Mistake { reason: "a step has to write a reply field" } }
   outputs.keys()
 }
 

@@ -38,6 +38,11 @@ test "every kind of line is read" {
   expect ping.max_reply == 32 and ping.steps.is_empty()
 }
 
+test "a step may have no outputs, and no inputs either" {
+  [read] = messages(header + "step s: a -> x\nstep t: a x ->\nstep u:->") else panic("one message")
+  expect read.steps.map(step => (step.inputs.size, step.outputs.size)) == [(1, 1), (2, 0), (0, 0)]
+}
+
 test "a file from Windows is read" {
   expect messages("\u{feff}buffer 1\r\nmessage m\r\nreply x 1\r\nstep s:->x\r\n").size == 1
 }
@@ -79,7 +84,6 @@ test "a bad step is refused" {
   expect mistake_in("step s: a a -> x") == "5: `a` is listed twice"
   expect mistake_in("step s: x -> x") == "5: `x` is read before the step that writes it"
   expect mistake_in("step s: -> a") == "5: `a` isn't a reply field"
-  expect mistake_in("step s: a ->") == "5: a step has to write a reply field"
   expect mistake_in("step s: -> x x") == "5: `x` is written twice"
   expect mistake_in("step s: -> x\nstep t: -> x") == "6: `x` is written twice"
   expect mistake_in("reply y 1\nstep s: -> x\nstep s: -> y") == "7: the name `s` is already used"

@@ -65,5 +65,7 @@ fn good_solution(
   if roomy.score < short.score { roomy } else { short }
 }
 
-// A reply with few fields has few layouts, and the exhaustive search will cover them anyway.
-fn annealing_budget(message: Message) -> Int { 15 * min(message.reply.size, 12).pow(4) }
+// With few fields and steps there are few plans, and the exhaustive search will cover them anyway.
+fn annealing_budget(message: Message) -> Int {
+  15 * min(max(message.reply.size, message.steps.size), 12).pow(4)
+}

@@ -118,3 +118,22 @@ test "a reply that nearly fits after its request saves no more than it overlaps"
   (request_count, reply_count) = each((4, 70), (70, 8), (30, 30))
   expect_no_worse_than_hidden(samples.nearly_roomy_message(seed, request_count, reply_count))
 }
+
+test "a check runs before its input is overwritten" {
+  message = message_from(4, "request pin 4; reply x 4; step answer: -> x; step verify: pin ->")
+  expect plan_message(message, 1).plan.actions == [:run(1, [samples.in_buffer(0)]), :run(0, [])]
+}
+
+test "a check's input is saved if it has to wait for the result that covers it" {
+  message = message_from(4, "request pin 4; reply x 4; step answer: -> x; step verify: pin x ->")
+  checked = plan_message(message, 1)
+  expect checked.is_least_scratch and checked.plan.scratch_size == 4
+}
+
+test "a message with few fields may have more than 64 steps" {
+  count = each(64, 65, 200)
+  var lines = "request a 2; reply x 2; step s: a -> x;"
+  for index in 1..count { lines.add("step check{index}: a ->;") }
+  checked = plan_message(message_from(2, lines), 1)
+  expect checked.plan.scratch_size == 2 and checked.is_least_scratch == (count <= 64)
+}
