@@ -10,6 +10,7 @@ pub table Flaw  | description: Str {
   input_lost    | "a field isn't intact where it's read"
   move_overlaps | "a move goes up over bytes that it has yet to copy"
   wrong_steps   | "it doesn't run each step once, with all of its inputs"
+  too_early     | "a step runs before one that it's after"
   reply_damaged | "a reply field is overwritten, or a gap isn't cleared"
   reply_differs | "the reply differs from the two-buffer reply"
 }
@@ -63,6 +64,7 @@ pub fn check(message: Message, plan: Plan) {
     memory.perform(message, plan, at)
     if action is :run(step, _) {
       if has_run[step] { fail Flaw.wrong_steps }
+      if message.steps[step].after.any(awaited => not has_run[awaited]) { fail Flaw.too_early }
       has_run[step] = true
     }
   }

@@ -74,3 +74,12 @@ test "two results of one step can't overlap" {
   plan = Plan { offsets: [0, each(0, 1)], reply_size: 3, scratch_size: 0, actions: [:run(0, [])] }
   expect check(message, plan) fails :reply_damaged
 }
+
+test "a step can't run before any that it's after, though others may come between" {
+  message = message_from(1, "step a: ->; step b: ->; step c: ->; step d after a b: ->")
+  plan = Plan { offsets: [], reply_size: 0, scratch_size: 0, actions: [] }
+  [a, b, c, d] = List<Action>.filled_by(4, step => :run(step, [])) else panic("four steps")
+  check(message, Plan { ..plan, actions: [b, a, c, d] })
+  wrong: List<List<Action>> = [[a, d, b, c], [b, c, d, a], [d, a, b, c]]
+  expect check(message, Plan { ..plan, actions: wrong[each(0..3)] }) fails :too_early
+}

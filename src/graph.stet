@@ -3,8 +3,8 @@ import ./message { Message }
 
 pub data Node {
   reads: List<Size> = [],  // the request fields that it reads
-  needs: List<Size> = [],  // the steps whose results it reads, once for each result
-  feeds: List<Size> = [],  // the steps that read its results, once for each result
+  needs: List<Size> = [],  // the steps that it's after, and the writer of each result that it reads
+  feeds: List<Size> = [],  // the steps that need it, as many times as they do
 }
 
 pub data Graph {
@@ -22,20 +22,22 @@ pub fn Graph.new(message: Message) -> Graph {
 
   for index, step in message.steps {
     for field in step.outputs { graph.writers[field] = index }
+    for earlier in step.after { graph.link(earlier, index) }
     for input in step.inputs {
       match input {
         :request(field) => {
           graph.nodes[index].reads.push(field)
           graph.reader_counts[field] += 1
         }
-        :reply(field) => {
-          writer = graph.writers[field]
-          graph.nodes[index].needs.push(writer)
-          graph.nodes[writer].feeds.push(index)
-        }
+        :reply(field) => graph.link(graph.writers[field], index)
       }
     }
   }
 
   graph
+}
+
+fn Graph.link(edit self, earlier: Size, later: Size) {
+  @nodes[later].needs.push(earlier)
+  @nodes[earlier].feeds.push(later)
 }

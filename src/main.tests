@@ -114,3 +114,41 @@ test "it says when it isn't sure of the least, and reserves the most" with scena
     ]
   })
 }
+
+test "a step waits for those that it's after, even if that costs scratch" with scenarios {
+  input = """
+    buffer 8
+    message verify_pin
+      request pin 8
+      reply tries_left 1 at 0
+      step count: -> tries_left
+      step compare after count: pin ->
+      step commit after count compare: ->
+    """
+  expected = """
+    message verify_pin
+      reply: 1 byte
+        tries_left buffer[0..1] pinned
+      scratch: 8 bytes, the least possible
+      work:
+        save pin: buffer[0..8] -> scratch[0..8]
+        run  count: -> tries_left buffer[0..1]
+        run  compare: pin scratch[0..8] ->
+        run  commit: ->
+      checked: no input is lost, and the reply matches a run with two buffers
+
+    scratch to reserve: 8 bytes
+
+    """
+  with_tool(() => {
+    expect run_command("", input) == CommandResult { stdout: expected }
+  })
+}
+
+test "a step can't wait for one that's listed below it" with scenarios {
+  input = "buffer 8; message m; request pin 8; reply status 2; "
+    + "step answer after verify: -> status; step verify: pin ->"
+  with_tool(() => {
+    expect run_lines(input) == refusal(2, "line 5: no step named `verify` is listed above")
+  })
+}

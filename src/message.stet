@@ -18,6 +18,7 @@ pub data Step {
   inputs: List<FieldId>,
   outputs: List<Size>,  // These are reply fields.
   reads_first: Bool,    // It finishes reading before it starts to write.
+  after: List<Size>,    // These steps have to run before it.
 }
 
 pub type Message {
@@ -46,10 +47,12 @@ pub spec fn can_run_as_listed(steps: [Step], request_count: Int, reply_count: In
   every index, step in steps { can_follow(steps[..index], step, request_count, reply_count) }
 }
 
-// The step reads only request fields and earlier results, and writes only new results, if any.
+// The step waits only for earlier steps, reads only request fields and earlier results, and writes
+// only new results, if any.
 pub spec fn can_follow(earlier: [Step], step: Step, request_count: Int, reply_count: Int) -> Bool {
   has_no_repeats(step.inputs)
     and has_no_repeats(step.outputs)
+    and (every awaited in step.after { awaited < earlier.size })
     and (every field in step.outputs { field < reply_count and not has_writer(earlier, field) })
     and every input in step.inputs { can_read(earlier, input, request_count, reply_count) }
 }

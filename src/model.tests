@@ -38,7 +38,8 @@ fn all_orders(message: Message) -> List<List<Int>> {
     var longer = List<List<Int>>()
     for order in orders {
       for index, step in message.steps {
-        is_ready = step.inputs.all(input => match input {
+        has_waited = step.after.all(awaited => order.has(awaited))
+        is_ready = has_waited and step.inputs.all(input => match input {
           :request(_) => true
           :reply(field) => order.any(earlier => message.steps[earlier].outputs.has(field))
         })
@@ -137,6 +138,7 @@ fn all_turns(message: Message) -> List<Turn> {
 }
 
 fn is_ready(message: Message, has_run: [Bool], step: Int) -> Bool {
+  if message.steps[step].after.any(awaited => not has_run[awaited]) { return false }
   message.steps[step].inputs.all(input => match input {
     :request(_) => true
     :reply(field) => {

@@ -16,7 +16,7 @@ type Draft {
   reply: List<ReplyField> = [],
   steps: List<Step> = [],
   fields: Map<Text, FieldId> = Map(),
-  step_names: Set<Text> = Set(),
+  step_indexes: Map<Text, Size> = Map(),
   is_written: List<Bool> = [],  // There's one for each reply field.
 }
   claim if @max_reply is some(size) { size <= @buffer_size }
@@ -24,6 +24,7 @@ type Draft {
   claim message.can_run_as_listed(@steps, @request.size, @reply.size)
   claim @is_written.size == @reply.size
   claim every field, is_written in @is_written { is_written == message.has_writer(@steps, field) }
+  claim every _, index in @step_indexes { index < @steps.size }
   claim every _, id in @fields {
     match id {
       :request(field) => field < @request.size
@@ -73,7 +74,7 @@ fn expected_form(keyword: Str) -> Mistake {
     "buffer" | "max_reply" => "`{keyword} SIZE`"
     "message" => "`message NAME`"
     "request" | "reply" => "`{keyword} NAME SIZE [at OFFSET]`"
-    "step" => "`step NAME [reads_first]: INPUT... -> OUTPUT...`"
+    "step" => "`step NAME [reads_first] [after STEP...]: INPUT... -> OUTPUT...`"
     else => "buffer, message, max_reply, request, reply or step, but found `{keyword}`"
   }
 
@@ -127,18 +128,35 @@ fn Draft.add_reply(edit self, name: Str, size: Length, pin: Offset?) {
 fn Draft.add_step(edit self, text: Str) {
   (head, some(body)) = text.cut(':') else fail expected_form("step")
   (reads, some(writes)) = body.cut_text("->") else fail expected_form("step")
-  (name, reads_first) = match head.words().list() {
-    [_, word] => (word, false)
-    [_, word, "reads_first"] => (word, true)
-    else => fail expected_form("step")
-  }
-
-  check_name(name, is_taken: @step_names.has(name))
-  @step_names.add(name)
+  words = head.words().list()
+  [_, name, ..] = words else fail expected_form("step")
+  reads_first = words.get(2) == "reads_first"
+  check_name(name, is_taken: @step_indexes.has(name))
+  after = @read_after(words[2 + Int(reads_first)..])
   inputs = @read_inputs(reads)
   outputs = @read_outputs(writes)
   for field in outputs { @is_written[field] = true }
-  @steps.push(Step { name, inputs, outputs, reads_first })
+  @step_indexes[name] = @steps.size
+  @steps.push(Step { name, inputs, outputs, reads_first, after })
+}
+
+// Reads `after STEP...`, or nothing.
+fn Draft.read_after(self, words: [Str]) -> List<Size> {
+  claim if succeeds {
+    every step in result { step < @steps.size }
+  }
+
+  if words.is_empty() { return [] }
+  ["after", _, ..] = words else fail expected_form("step")
+  var steps = Set<Size>()
+  for name in words[1..] {
+    step = @step_indexes.get(name)
+      else fail Mistake { reason: "no step named `{name}` is listed above" }
+    if steps.has(step) { fail Mistake { reason: "`{name}` is listed twice" } }
+    steps.add(step)
+  }
+
+  steps.keys()
 }
 
 fn Draft.read_inputs(self, names: Str) -> List<FieldId> {

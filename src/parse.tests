@@ -20,7 +20,7 @@ test "every kind of line is read" {
       reply status 2 at 0
       reply mac 8
       step verify: pin -> status
-      step sign reads_first: amount nonce status -> mac
+      step sign reads_first after verify: amount nonce status -> mac
     message ping
     """
   [pay, ping] = messages(source) else panic("expected two messages")
@@ -33,6 +33,7 @@ test "every kind of line is read" {
     inputs: [:request(0), :request(1), :reply(0)],
     outputs: [1],
     reads_first: true,
+    after: [0],
   }
 
   expect ping.max_reply == 32 and ping.steps.is_empty()
@@ -78,7 +79,7 @@ test "a bad field or limit is refused" {
 }
 
 test "a bad step is refused" {
-  form = "5: expected `step NAME [reads_first]: INPUT... -> OUTPUT...`"
+  form = "5: expected `step NAME [reads_first] [after STEP...]: INPUT... -> OUTPUT...`"
   expect mistake_in(each("step s a -> x", "step s: a x", "step s t: a -> x")) == form
   expect mistake_in("step s: b -> x") == "5: no field named `b` is listed above"
   expect mistake_in("step s: a a -> x") == "5: `a` is listed twice"
@@ -88,6 +89,24 @@ test "a bad step is refused" {
   expect mistake_in("step s: -> x\nstep t: -> x") == "6: `x` is written twice"
   expect mistake_in("reply y 1\nstep s: -> x\nstep s: -> y") == "7: the name `s` is already used"
   expect mistake_in("") == "2: no step writes `x`"
+}
+
+test "`after` names different steps that are listed above it, in the same message" {
+  first = "step s: -> x\n"
+  expect mistake_in(first + "step t after t: ->") == "6: no step named `t` is listed above"
+  expect mistake_in(first + "step t after x: ->") == "6: no step named `x` is listed above"
+  expect mistake_in(first + "step t after s s: ->") == "6: `s` is listed twice"
+  expect mistake_in(first + "message n\nstep t after s: ->").starts_with("7: no step named `s`")
+  expect mistake_in(first + "step t after s reads_first: ->").starts_with("6: no step named")
+  head = each("t after", "t reads_first after", "t before s", "after s", "")
+  expect mistake_in(first + "step {head}: ->").starts_with("6: expected `step NAME")
+}
+
+test "a step may be named `after` or `reads_first`" {
+  lines = "step after: -> x\nstep reads_first after after: ->\nstep s after reads_first after: ->"
+  [read] = messages(header + lines) else panic("expected one message")
+  expect read.steps.map(step => copy step.after) == [[], [0], [1, 0]]
+  expect not read.steps.any(step => step.reads_first)
 }
 
 // The proofs start from a Message, so they can't see a size, a pin or an input that's misread.
@@ -117,7 +136,13 @@ test "a generated description is read as it was written" (seed: u64) {
     }
 
     reads_first = rng.chance(0.5)
-    source.add("step s{index}{if reads_first { " reads_first" } else { "" }}:")
+    source.add("step s{index}{if reads_first { " reads_first" } else { "" }}")
+    after = rng.sample(List<Size>.filled_by(index, step => step), min(index, rng.below(3)))
+    if not after.is_empty() {
+      source.add(" after {after.map(step => "s{step}").join(" ")}")
+    }
+
+    source.add(":")
     for (name, _) in inputs { source.add(" {name}") }
     source.add(" -> {outputs.map(field => "out{field}").join(" ")}\n")
     steps.push(Step {
@@ -125,6 +150,7 @@ test "a generated description is read as it was written" (seed: u64) {
       inputs: inputs.map(input => input.1),
       outputs,
       reads_first,
+      after,
     })
   }
 

@@ -10,6 +10,7 @@ pub spec fn is_safe(message: Message, plan: Plan) -> Bool {
     and ends_with_reply(message, plan)
     and every at, action in plan.actions {
       stays_inside(message, plan, action)
+        and waits_its_turn(message, plan.actions[..at], action)
         and loses_no_input(message, plan, plan.actions[..at], action)
     }
 }
@@ -44,6 +45,13 @@ pub spec fn runs_each_step_once(message: Message, plan: Plan) -> Bool {
 
 pub spec fn run_count(actions: [Action], step: Int) -> Int {
   actions.count(action => action is :run(index, _) and index == step)
+}
+
+// If the action runs a step, the steps that it's `after` are among those that are done.
+pub spec fn waits_its_turn(message: Message, done: [Action], action: Action) -> Bool {
+  :run(index, _) = action else return true
+  step = message.steps.get(index) else return false
+  every awaited in step.after { run_count(done, awaited) == 1 }
 }
 
 // All that the action reads or writes is in the chip's buffer, or in the scratch that's reported.
