@@ -16,7 +16,9 @@ pub fn plan(message: Message, offsets: [Size], order: [Size]) -> Plan {
     }
 
     inputs = message.steps[step].inputs
-    actions.push(:run(step, inputs.map(input => source_of(input, places, offsets))))
+    sources = inputs.map(input => place_of(input, places, offsets))
+    targets = message.steps[step].outputs.map(output => place_of(output, places, offsets))
+    actions.push(:run(step, sources, targets))
     for input in inputs {
       if input is :request(field) and last_read[field] == turn and places[field].area is :scratch {
         scratch.free(places[field].offset)
@@ -55,7 +57,8 @@ fn needed_saves(
     needed_from = if step.reads_first { turn + 1 } else { turn }
     var fields = List<Size>()
     for output in step.outputs {
-      (first, past) = message.request_under(offsets[output], message.reply[output].size)
+      :reply(result) = output else continue
+      (first, past) = message.request_under(offsets[result], message.reply[result].size)
       for field in first..past {
         if is_saved[field] or last_read[field] < needed_from { continue }
         is_saved[field] = true
@@ -80,8 +83,8 @@ fn save(edit actions: List<Action>, edit places: [Place], field: Size, to: Size)
   places[field] = Place { area: :scratch, offset: to }
 }
 
-fn source_of(input: FieldId, request_places: [Place], offsets: [Size]) -> Place {
-  match input {
+fn place_of(id: FieldId, request_places: [Place], offsets: [Size]) -> Place {
+  match id {
     :request(field) => request_places[field]
     :reply(field) => Place { area: :buffer, offset: offsets[field] }
   }

@@ -10,12 +10,14 @@ test "a field is saved just before it's overwritten" {
 test "a finished input, or one that nothing reads, isn't saved" {
   message =
     message_from(6, "request a 2; request b 2; reply x 2; reply y 4; step s: a -> x; step t: -> y")
-  expect plan(message, [4, 0], [0, 1]).actions == [:run(0, [in_buffer(0)]), :run(1, [])]
+  expect plan(message, [4, 0], [0, 1]).actions
+    == [:run(0, [in_buffer(0)], [in_buffer(4)]), :run(1, [], [in_buffer(0)])]
 }
 
 test "a step's own input is saved unless the step reads first" {
   streaming = message_from(2, "request a 2; reply x 2; step s: a -> x")
-  expect plan(streaming, [0], [0]).actions == [:save(0, in_buffer(0), 0), :run(0, [in_scratch(0)])]
+  expect plan(streaming, [0], [0]).actions
+    == [:save(0, in_buffer(0), 0), :run(0, [in_scratch(0)], [in_buffer(0)])]
   reading_first = message_from(2, "request a 2; reply x 2; step s reads_first: a -> x")
   expect plan(reading_first, [0], [0]).scratch_size == 0
 }

@@ -9,8 +9,9 @@ pub table Flaw  | description: Str {
   out_of_bounds | "it goes outside the reply, the buffer or the scratch space"
   input_lost    | "a field isn't intact where it's read"
   move_overlaps | "a move goes up over bytes that it has yet to copy"
-  wrong_steps   | "it doesn't run each step once, with all of its inputs"
+  wrong_steps   | "it doesn't run each step once, with all of its inputs and outputs"
   too_early     | "a step runs before one that it's after"
+  outputs_clash | "two of a step's outputs overlap"
   reply_damaged | "a reply field is overwritten, or a gap isn't cleared"
   reply_differs | "the reply differs from the two-buffer reply"
 }
@@ -21,16 +22,9 @@ type Content = junk | zero | byte_of(FieldId, index: Int)
 type Memory { buffer: List<Content>, scratch: List<Content> }
 
 // A cell that's labeled as a field's byte, or as zero, really has that byte.
-spec fn is_true(
-  message: Message,
-  plan: Plan,
-  done: [Action],
-  area: Area,
-  cells: [Content],
-) -> Bool {
+spec fn is_true(message: Message, done: [Action], area: Area, cells: [Content]) -> Bool {
   every address, content in cells {
-    content is :junk
-      or rules.origin(message, plan, done, area, address) == meaning(message, content)
+    content is :junk or rules.origin(message, done, area, address) == meaning(message, content)
   }
 }
 
@@ -45,8 +39,8 @@ spec fn meaning(message: Message, content: Content) -> rules.Origin {
 spec fn Memory.follows(self, message: Message, plan: Plan, done: [Action]) -> Bool {
   plan.reply_size <= @buffer.size <= message.buffer_size
     and @scratch.size == plan.scratch_size
-    and is_true(message, plan, done, :buffer, @buffer)
-    and is_true(message, plan, done, :scratch, @scratch)
+    and is_true(message, done, :buffer, @buffer)
+    and is_true(message, done, :scratch, @scratch)
 }
 
 pub fn check(message: Message, plan: Plan) {
@@ -62,7 +56,7 @@ pub fn check(message: Message, plan: Plan) {
     invariant every step, ran in has_run { rules.run_count(plan.actions[..at], step) == Int(ran) }
 
     memory.perform(message, plan, at)
-    if action is :run(step, _) {
+    if action is :run(step, _, _) {
       if has_run[step] { fail Flaw.wrong_steps }
       if message.steps[step].after.any(awaited => not has_run[awaited]) { fail Flaw.too_early }
       has_run[step] = true
@@ -138,30 +132,38 @@ fn Memory.holding_request(message: Message, plan: Plan) -> Memory {
 
 fn Memory.perform(edit self, message: Message, plan: Plan, at: Size) {
   require at < plan.actions.size
-  proved require rules.keeps_fields_apart(message, plan)
   proved require @follows(message, plan, plan.actions[..at])
   claim if succeeds { @follows(message, plan, plan.actions[..at + 1]) }
   claim if succeeds { rules.stays_inside(message, plan, plan.actions[at]) }
+  claim if succeeds { rules.keeps_outputs_apart(message, plan.actions[at]) }
   claim if succeeds {
-    rules.loses_no_input(message, plan, plan.actions[..at], plan.actions[at])
+    rules.loses_no_input(message, plan.actions[..at], plan.actions[at])
   }
 
   match plan.actions[at] {
     :save(field, from, to) => {
       size = message.request[field].size
       if from.area is :scratch and from.offset < to < from.offset + size { fail Flaw.move_overlaps }
-      @read(message, from, :request(field))
+      if not @has(message, from, :request(field)) { fail Flaw.input_lost }
       write(edit @scratch, to, size, :request(field))
     }
-    :run(index, sources) => {
+    :run(index, sources, targets) => {
       step = message.steps[index]
       if sources.size != step.inputs.size { fail Flaw.wrong_steps }
+      if targets.size != step.outputs.size { fail Flaw.wrong_steps }
 
-      // Unless it reads first, a step may have written all of its results before its first read.
-      if not step.reads_first { write_outputs(edit @buffer, message, plan, step) }
-      for position, input in step.inputs { @read(message, sources[position], input) }
+      // A step may have written all of its results before its first read. If it reads first, that
+      // goes only for those in scratch.
+      write_outputs(edit @scratch, :scratch, message, step, targets)
+      if not step.reads_first { write_outputs(edit @buffer, :buffer, message, step, targets) }
+      for position, input in step.inputs {
+        if not @has(message, sources[position], input) { fail Flaw.input_lost }
+      }
 
-      if step.reads_first { write_outputs(edit @buffer, message, plan, step) }
+      if step.reads_first { write_outputs(edit @buffer, :buffer, message, step, targets) }
+      for position, output in step.outputs {
+        if not @has(message, targets[position], output) { fail Flaw.outputs_clash }
+      }
     }
     :zero(offset, size) => {
       if offset + size > plan.reply_size { fail Flaw.out_of_bounds }
@@ -170,27 +172,44 @@ fn Memory.perform(edit self, message: Message, plan: Plan, at: Size) {
   }
 }
 
-fn write_outputs(edit buffer: [Content], message: Message, plan: Plan, step: Step) {
-  proved require rules.keeps_fields_apart(message, plan)
-  claim if succeeds {
-    every address, content in buffer {
-      content
-        == if rules.output_at(message, plan, step, address) is some(field) {
-          :byte_of(:reply(field), address - plan.offsets[field])
-        } else {
-          (old buffer)[address]
-        }
-    }
-  }
+// Writes those of the step's outputs that go to the area.
+fn write_outputs(
+  edit cells: [Content],
+  area: Area,
+  message: Message,
+  step: Step,
+  targets: [Place],
+) {
+  require targets.size == step.outputs.size
+  claim if succeeds { has_outputs(cells, old cells, area, message, step, targets) }
 
-  for field in step.outputs {
-    write(edit buffer, plan.offsets[field], message.reply[field].size, :reply(field))
+  for at, target in targets {
+    invariant has_outputs(cells, old cells, area, message, step, targets[..at])
+
+    id = step.outputs[at]
+    if target.area == area { write(edit cells, target.offset, message.size_of(id), id) }
   }
 }
 
-fn Memory.read(self, message: Message, place: Place, id: FieldId) {
+spec fn has_outputs(
+  cells: [Content],
+  before: [Content],
+  area: Area,
+  message: Message,
+  step: Step,
+  targets: [Place],
+) -> Bool {
+  cells.size == before.size and every address, content in cells {
+    content == match rules.output_at(message, step, targets, area, address) {
+      some(at) => :byte_of(step.outputs[at], address - targets[at].offset)
+      none => before[address]
+    }
+  }
+}
+
+fn Memory.has(self, message: Message, place: Place, id: FieldId) -> Bool {
   cells = if place.area is :buffer { @buffer } else { @scratch }
-  if not holds(cells, place.offset, message.size_of(id), id) { fail Flaw.input_lost }
+  holds(cells, place.offset, message.size_of(id), id)
 }
 
 fn Memory.check_reply(self, message: Message, plan: Plan, owners: [Size?]) {

@@ -8,17 +8,23 @@ test "a safe plan passes" { check(crossed(), crossed_plan()) }
 
 test "an input that's overwritten before it's saved is noticed" {
   [save, first, second, zero] = crossed_plan().actions else panic("it has four actions")
-  expect check_actions([first, :run(0, [in_buffer(0)]), zero]) fails :input_lost
+  expect check_actions([first, :run(0, [in_buffer(0)], [in_buffer(3)]), zero]) fails :input_lost
   expect check_actions([first, save, second, zero]) fails :input_lost
   expect check_actions([:zero(2, 1), save, first, second]) fails :input_lost
-  expect check_actions([save, first, :run(0, [in_buffer(3)]), zero]) fails :input_lost
+  expect check_actions([
+    save,
+    first,
+    :run(0, [in_buffer(3)], [in_buffer(3)]),
+    zero,
+  ]) fails :input_lost
 }
 
 test "each step has to run once, and the gaps have to be cleared" {
   [save, first, second, zero] = crossed_plan().actions else panic("it has four actions")
   expect check_actions([save, first, zero]) fails :wrong_steps
   expect check_actions([save, first, second, second, zero]) fails :wrong_steps
-  expect check_actions([save, first, :run(0, []), zero]) fails :wrong_steps
+  expect check_actions([save, first, :run(0, [], [in_buffer(3)]), zero]) fails :wrong_steps
+  expect check_actions([save, first, :run(0, [in_scratch(0)], []), zero]) fails :wrong_steps
   expect check_actions([save, first, second]) fails :reply_damaged
   expect check_actions([save, first, second, :zero(1, 2)]) fails :reply_damaged
 }
@@ -30,7 +36,7 @@ test "a plan has to keep its pins and its sizes" {
 }
 
 test "only a step that reads first may overwrite its own input" {
-  actions: List<Action> = [:run(0, [in_buffer(0)])]
+  actions: List<Action> = [:run(0, [in_buffer(0)], [in_buffer(0)])]
   plan = Plan { offsets: [0], reply_size: 2, scratch_size: 0, actions }
   check(message_from(2, "request a 2; reply x 2; step s reads_first: a -> x"), plan)
   expect check(message_from(2, "request a 2; reply x 2; step s: a -> x"), plan) fails :input_lost
@@ -38,7 +44,7 @@ test "only a step that reads first may overwrite its own input" {
 
 test "reply fields can't overlap, or be read before they're written" {
   message = message_from(4, "reply x 2; reply y 2; step s: -> x; step t reads_first: x -> y")
-  actions: List<Action> = [:run(0, []), :run(1, [in_buffer(0)])]
+  actions: List<Action> = [:run(0, [], [in_buffer(0)]), :run(1, [in_buffer(0)], [in_buffer(2)])]
   plan = Plan { offsets: [0, 2], reply_size: 4, scratch_size: 0, actions }
   check(message, plan)
   expect check(message, Plan { ..plan, offsets: [0, 1], reply_size: 3 }) fails :reply_damaged
@@ -54,9 +60,9 @@ test "nothing is read, saved or cleared outside the buffer or the scratch space"
   [save, first, second, zero] = crossed_plan().actions else panic("it has four actions")
   wrong: List<List<Action>> = [
     [:save(0, in_buffer(5), 0), first, second, zero],
-    [:save(0, in_buffer(0), 1), first, :run(0, [in_scratch(1)]), zero],
-    [save, :run(1, [in_buffer(4)]), second, zero],
-    [save, first, :run(0, [in_scratch(1)]), zero],
+    [:save(0, in_buffer(0), 1), first, :run(0, [in_scratch(1)], [in_buffer(3)]), zero],
+    [save, :run(1, [in_buffer(4)], [in_buffer(0)]), second, zero],
+    [save, first, :run(0, [in_scratch(1)], [in_buffer(3)]), zero],
     [save, first, second, zero, :zero(7, 1)],
   ]
   expect check_actions(wrong[each(0..5)]) fails :out_of_bounds
@@ -64,21 +70,34 @@ test "nothing is read, saved or cleared outside the buffer or the scratch space"
 
 test "a step can't read a result that has been cleared" {
   message = message_from(2, "reply x 1; reply y 1; step s: -> x; step t: x -> y")
-  actions: List<Action> = [:run(0, []), :zero(0, 1), :run(1, [in_buffer(0)])]
+  actions: List<Action> = [
+    :run(0, [], [in_buffer(0)]),
+    :zero(0, 1),
+    :run(1, [in_buffer(0)], [in_buffer(1)]),
+  ]
   plan = Plan { offsets: [0, 1], reply_size: 2, scratch_size: 0, actions }
   expect check(message, plan) fails :input_lost
 }
 
 test "two results of one step can't overlap" {
   message = message_from(4, "reply x 2; reply y 2; step s: -> x y")
-  plan = Plan { offsets: [0, each(0, 1)], reply_size: 3, scratch_size: 0, actions: [:run(0, [])] }
+  second: Size = each(0, 1)
+  actions: List<Action> = [:run(0, [], [in_buffer(0), in_buffer(second)])]
+  plan = Plan { offsets: [0, second], reply_size: 3, scratch_size: 0, actions }
   expect check(message, plan) fails :reply_damaged
+  expect check(message, Plan { ..plan, offsets: [0, 2], reply_size: 4 }) fails :outputs_clash
+}
+
+test "a result has to be written where the layout says" {
+  [save, first, _, zero] = crossed_plan().actions else panic("it has four actions")
+  misplaced: Action = :run(0, [in_scratch(0)], [in_buffer(2)])
+  expect check_actions([save, first, misplaced, zero]) fails :reply_damaged
 }
 
 test "a step can't run before any that it's after, though others may come between" {
   message = message_from(1, "step a: ->; step b: ->; step c: ->; step d after a b: ->")
   plan = Plan { offsets: [], reply_size: 0, scratch_size: 0, actions: [] }
-  [a, b, c, d] = List<Action>.filled_by(4, step => :run(step, [])) else panic("four steps")
+  [a, b, c, d] = List<Action>.filled_by(4, step => :run(step, [], [])) else panic("four steps")
   check(message, Plan { ..plan, actions: [b, a, c, d] })
   wrong: List<List<Action>> = [[a, d, b, c], [b, c, d, a], [d, a, b, c]]
   expect check(message, Plan { ..plan, actions: wrong[each(0..3)] }) fails :too_early

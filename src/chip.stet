@@ -10,10 +10,10 @@ pub spec data Chip { buffer: List<u8>, scratch: List<u8> }
 // What the chip's steps compute, as a table that can hold any function of their inputs.
 pub spec data Code { rows: List<Row> }
 
-// Given these inputs, the step that writes the reply field puts this byte at this index of it.
-pub spec data Row { field: Int, index: Int, inputs: List<List<u8>>, byte: u8 }
+// Given these inputs, the step that writes the field puts this byte at this index of it.
+pub spec data Row { field: FieldId, index: Int, inputs: List<List<u8>>, byte: u8 }
 
-pub spec fn Code.byte(self, field: Int, index: Int, inputs: [List<u8>]) -> u8 {
+pub spec fn Code.byte(self, field: FieldId, index: Int, inputs: [List<u8>]) -> u8 {
   opaque
 
   at = @rows.find_where(row => row.field == field and row.index == index and row.inputs == inputs)
@@ -25,61 +25,77 @@ pub spec fn Code.byte(self, field: Int, index: Int, inputs: [List<u8>]) -> u8 {
 pub proof fn matches_two_buffers(message: Message, plan: Plan, code: Code, start: Chip) {
   require rules.is_safe(message, plan)
   require start.buffer.size == message.buffer_size and start.scratch.size == plan.scratch_size
-  claim in_one_buffer(message, plan, code, start, plan.actions).buffer[..plan.reply_size]
-    == in_two_buffers(message, plan, code, start.buffer, message.steps)
+  claim in_one_buffer(message, code, start, plan.actions).buffer[..plan.reply_size]
+    == in_two_buffers(message, plan, code, start.buffer)
 
-  reply = in_two_buffers(message, plan, code, start.buffer, message.steps)
-  two_buffers_settle(message, plan, code, start.buffer, message.steps.size)
-  one_buffer_agrees(message, plan, code, start, reply, plan.actions.size)
+  one_buffer_agrees(message, plan, code, start, plan.actions.size)
 }
 
-// Runs the steps in the order that they're listed, into a second buffer that starts as zeros. It
-// uses the plan's layout, but not its actions.
-pub spec fn in_two_buffers(
-  message: Message,
-  plan: Plan,
-  code: Code,
-  request: [u8],
-  steps: [Step],
-) -> [u8] {
-  claim result.size == plan.reply_size
-
-  last = steps.last() else return repeated_byte(0, plan.reply_size)
-  reply = in_two_buffers(message, plan, code, request, steps[..steps.size - 1])
-  with_results(message, plan, code, last, inputs_of(message, plan, last, request, reply), reply)
-}
-
-pub spec fn inputs_of(
-  message: Message,
-  plan: Plan,
-  step: Step,
-  request: [u8],
-  reply: [u8],
-) -> [List<u8>] {
-  step.inputs.map(input => match input {
-    :request(field) =>
-      bytes_at(request, message.request.get(field)?.offset else 0, rules.size_of(message, input))
-    :reply(field) => bytes_at(reply, plan.offsets.get(field) else 0, rules.size_of(message, input))
+// Puts each reply field in a second buffer that starts as zeros. It uses the plan's layout, but not
+// its actions.
+pub spec fn in_two_buffers(message: Message, plan: Plan, code: Code, request: [u8]) -> [u8] {
+  fields = range_list(0, message.reply.size)
+  range_list(0, plan.reply_size).map(address => {
+    if fields.find_where(each => rules.covers(message, plan, each, address)) is some(field) {
+      index = address - plan.offsets[field]
+      byte_after(message, code, request, message.steps, :reply(field), index)
+    } else {
+      0
+    }
   })
 }
 
-pub spec fn in_one_buffer(
+// Returns a byte of a field, once the steps have run as listed and with nothing overwritten.
+pub spec fn byte_after(
   message: Message,
-  plan: Plan,
   code: Code,
-  start: Chip,
-  done: [Action],
-) -> Chip {
+  request: [u8],
+  steps: [Step],
+  id: FieldId,
+  index: Int,
+) -> u8 {
+  decreases (steps.size, 0)
+
+  if id is :request(field) {
+    return request.get((message.request.get(field)?.offset else 0) + index) else 0
+  }
+
+  last = steps.last() else return 0
+  earlier = steps[..steps.size - 1]
+  if not last.outputs.has(id) {
+    return byte_after(message, code, request, earlier, id, index)
+  }
+
+  code.byte(id, index, inputs_after(message, code, request, earlier, last))
+}
+
+pub spec fn inputs_after(
+  message: Message,
+  code: Code,
+  request: [u8],
+  steps: [Step],
+  reader: Step,
+) -> [List<u8>] {
+  decreases (steps.size, 1)
+
+  reader.inputs.map(input => range_list(0, rules.size_of(message, input))
+    .map(index => { byte_after(message, code, request, steps, input, index) }))
+}
+
+pub spec fn in_one_buffer(message: Message, code: Code, start: Chip, done: [Action]) -> Chip {
   claim result.buffer.size == start.buffer.size and result.scratch.size == start.scratch.size
 
   last = done.last() else return start
-  chip = in_one_buffer(message, plan, code, start, done[..done.size - 1])
+  chip = in_one_buffer(message, code, start, done[..done.size - 1])
   match last {
     :save(field, from, to) => copied(chip, from, to, rules.size_of(message, :request(field)))
-    :run(index, sources) => {
+    :run(index, sources, targets) => {
       step = message.steps.get(index) else return chip
-      inputs = inputs_seen(message, plan, code, chip, step, sources)
-      Chip { ..chip, buffer: with_results(message, plan, code, step, inputs, chip.buffer) }
+      inputs = inputs_seen(message, code, chip, step, sources, targets)
+      Chip {
+        buffer: with_results(message, code, chip, step, inputs, targets, :buffer),
+        scratch: with_results(message, code, chip, step, inputs, targets, :scratch),
+      }
     }
     :zero(offset, size) => {
       buffer = range_list(0, chip.buffer.size).map(address => {
@@ -102,35 +118,40 @@ pub spec fn copied(chip: Chip, from: Place, to: Size, size: Int) -> Chip {
   Chip { ..before, scratch: before.scratch.with_item_at(to + size - 1, byte) }
 }
 
-// Unless a step reads first, it may have written anything at its outputs before it reads. What
-// `code` gives for no inputs stands for that.
+// A step may have written anything at its outputs before it reads, though not in the buffer if it
+// reads first. What `code` gives for no inputs stands for that.
 pub spec fn inputs_seen(
   message: Message,
-  plan: Plan,
   code: Code,
   chip: Chip,
   step: Step,
   sources: [Place],
+  targets: [Place],
 ) -> [List<u8>] {
-  spoiled = Chip { ..chip, buffer: with_results(message, plan, code, step, [], chip.buffer) }
-  seen = if step.reads_first { chip } else { spoiled }
   range_list(0, min(sources.size, step.inputs.size)).map(at => {
-    size = rules.size_of(message, step.inputs[at])
-    bytes_at(area_of(seen, sources[at].area), sources[at].offset, size)
+    area = sources[at].area
+    spoiled = with_results(message, code, chip, step, [], targets, area)
+    seen = if step.reads_first and area is :buffer { chip.buffer[..] } else { spoiled }
+    bytes_at(seen, sources[at].offset, rules.size_of(message, step.inputs[at]))
   })
 }
 
+// Returns an area of the chip, after the step has written what it computes from the inputs.
 pub spec fn with_results(
   message: Message,
-  plan: Plan,
   code: Code,
+  chip: Chip,
   step: Step,
   inputs: [List<u8>],
-  buffer: [u8],
+  targets: [Place],
+  area: Area,
 ) -> [u8] {
-  range_list(0, buffer.size).map(address => match rules.output_at(message, plan, step, address) {
-    some(field) => code.byte(field, address - plan.offsets[field], inputs)
-    none => buffer[address]
+  bytes = area_of(chip, area)
+  range_list(0, bytes.size).map(address => {
+    match rules.output_at(message, step, targets, area, address) {
+      some(at) => code.byte(step.outputs[at], address - targets[at].offset, inputs)
+      none => bytes[address]
+    }
   })
 }
 

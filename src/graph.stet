@@ -21,7 +21,10 @@ pub fn Graph.new(message: Message) -> Graph {
   }
 
   for index, step in message.steps {
-    for field in step.outputs { graph.writers[field] = index }
+    for output in step.outputs {
+      if output is :reply(field) { graph.writers[field] = index }
+    }
+
     for earlier in step.after { graph.link(earlier, index) }
     for input in step.inputs {
       match input {

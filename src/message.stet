@@ -16,9 +16,9 @@ pub type FieldId = request(Size) | reply(Size)
 pub data Step {
   name: Text,
   inputs: List<FieldId>,
-  outputs: List<Size>,  // These are reply fields.
-  reads_first: Bool,    // It finishes reading before it starts to write.
-  after: List<Size>,    // These steps have to run before it.
+  outputs: List<FieldId>,
+  reads_first: Bool,  // It finishes reading before it starts to write.
+  after: List<Size>,  // These steps have to run before it.
 }
 
 pub type Message {
@@ -32,7 +32,7 @@ pub type Message {
   claim @max_reply <= @buffer_size
   claim is_laid_out(@request, @buffer_size)
   claim can_run_as_listed(@steps, @request.size, @reply.size)
-  claim every field in 0..@reply.size { has_writer(@steps, field) }
+  claim every field in 0..@reply.size { has_writer(@steps, :reply(field)) }
 
 // The request's fields are inside the buffer, in order of offset, and don't overlap.
 pub spec fn is_laid_out(request: [RequestField], buffer_size: Int) -> Bool {
@@ -53,20 +53,28 @@ pub spec fn can_follow(earlier: [Step], step: Step, request_count: Int, reply_co
   has_no_repeats(step.inputs)
     and has_no_repeats(step.outputs)
     and (every awaited in step.after { awaited < earlier.size })
-    and (every field in step.outputs { field < reply_count and not has_writer(earlier, field) })
+    and (every output in step.outputs {
+      is_result(output, reply_count) and not has_writer(earlier, output)
+    })
     and every input in step.inputs { can_read(earlier, input, request_count, reply_count) }
 }
 
 pub spec fn can_read(earlier: [Step], id: FieldId, request_count: Int, reply_count: Int) -> Bool {
+  if id is :request(field) { return field < request_count }
+  is_result(id, reply_count) and has_writer(earlier, id)
+}
+
+// It's in the message, and is for a step to write.
+pub spec fn is_result(id: FieldId, reply_count: Int) -> Bool {
   match id {
-    :request(field) => field < request_count
-    :reply(field) => field < reply_count and has_writer(earlier, field)
+    :request(_) => false
+    :reply(field) => field < reply_count
   }
 }
 
-pub spec fn has_writer(steps: [Step], field: Int) -> Bool {
+pub spec fn has_writer(steps: [Step], id: FieldId) -> Bool {
   any step in steps {
-    any output in step.outputs { output == field }
+    any output in step.outputs { output == id }
   }
 }
 
@@ -87,7 +95,7 @@ pub fn Message.new(
   proved require max_reply <= buffer_size
   proved require is_laid_out(request, buffer_size)
   proved require can_run_as_listed(steps, request.size, reply.size)
-  proved require every field in 0..reply.size { has_writer(steps, field) }
+  proved require every field in 0..reply.size { has_writer(steps, :reply(field)) }
 
   Message { name, buffer_size, max_reply, request, reply, steps }
 }

@@ -26,7 +26,8 @@ pub fn scratch_for(message: Message, offsets: [Int], order: [Int]) -> Int {
 fn hits(message: Message, offsets: [Int], step: Int, index: Int) -> Bool {
   field = message.request[index]
   message.steps[step].outputs.any(output => {
-    overlap(offsets[output], message.reply[output].size, field.offset, field.size)
+    output is :reply(result)
+      and overlap(offsets[result], message.reply[result].size, field.offset, field.size)
   })
 }
 
@@ -41,7 +42,7 @@ fn all_orders(message: Message) -> List<List<Int>> {
         has_waited = step.after.all(awaited => order.has(awaited))
         is_ready = has_waited and step.inputs.all(input => match input {
           :request(_) => true
-          :reply(field) => order.any(earlier => message.steps[earlier].outputs.has(field))
+          else => order.any(earlier => message.steps[earlier].outputs.has(input))
         })
 
         if is_ready and not order.has(index) { longer.push(order + [index]) }
@@ -141,8 +142,8 @@ fn is_ready(message: Message, has_run: [Bool], step: Int) -> Bool {
   if message.steps[step].after.any(awaited => not has_run[awaited]) { return false }
   message.steps[step].inputs.all(input => match input {
     :request(_) => true
-    :reply(field) => {
-      has_run[message.steps.find_where(each => each.outputs.has(field)) else panic("no writer")]
+    else => {
+      has_run[message.steps.find_where(each => each.outputs.has(input)) else panic("no writer")]
     }
   })
 }

@@ -17,13 +17,12 @@ type Draft {
   steps: List<Step> = [],
   fields: Map<Text, FieldId> = Map(),
   step_indexes: Map<Text, Size> = Map(),
-  is_written: List<Bool> = [],  // There's one for each reply field.
+  written: Set<FieldId> = Set(),
 }
   claim if @max_reply is some(size) { size <= @buffer_size }
   claim message.is_laid_out(@request, @buffer_size)
   claim message.can_run_as_listed(@steps, @request.size, @reply.size)
-  claim @is_written.size == @reply.size
-  claim every field, is_written in @is_written { is_written == message.has_writer(@steps, field) }
+  claim every id: FieldId { @written.has(id) == message.has_writer(@steps, id) }
   claim every _, index in @step_indexes { index < @steps.size }
   claim every _, id in @fields {
     match id {
@@ -122,7 +121,6 @@ fn Draft.add_reply(edit self, name: Str, size: Length, pin: Offset?) {
   check_name(name, is_taken: @fields.has(name))
   @fields[name] = :reply(@reply.size)
   @reply.push(ReplyField { name, size, pin })
-  @is_written.push(false)
 }
 
 fn Draft.add_step(edit self, text: Str) {
@@ -135,7 +133,7 @@ fn Draft.add_step(edit self, text: Str) {
   after = @read_after(words[2 + Int(reads_first)..])
   inputs = @read_inputs(reads)
   outputs = @read_outputs(writes)
-  for field in outputs { @is_written[field] = true }
+  @written.extend(outputs)
   @step_indexes[name] = @steps.size
   @steps.push(Step { name, inputs, outputs, reads_first, after })
 }
@@ -169,7 +167,7 @@ fn Draft.read_inputs(self, names: Str) -> List<FieldId> {
   for name in names.words() {
     id = @field_named(name)
     if inputs.has(id) { fail Mistake { reason: "`{name}` is listed twice" } }
-    if id is :reply(field) and not @is_written[field] {
+    if id is not :request(_) and not @written.has(id) {
       fail Mistake { reason: "`{name}` is read before the step that writes it" }
     }
 
@@ -179,20 +177,19 @@ fn Draft.read_inputs(self, names: Str) -> List<FieldId> {
   inputs.keys()
 }
 
-fn Draft.read_outputs(self, names: Str) -> List<Size> {
+fn Draft.read_outputs(self, names: Str) -> List<FieldId> {
   claim if succeeds { message.has_no_repeats(result) }
   claim if succeeds {
-    every field in result { field < @reply.size and not @is_written[field] }
+    every id in result { message.is_result(id, @reply.size) and not @written.has(id) }
   }
 
-  var outputs = Set<Size>()
+  var outputs = Set<FieldId>()
   for name in names.words() {
-    :reply(field) = @field_named(name) else fail Mistake { reason: "`{name}` isn't a reply field" }
-    if @is_written[field] or outputs.has(field) {
-      fail Mistake { reason: "`{name}` is written twice" }
-    }
+    id = @field_named(name)
+    if id is :request(_) { fail Mistake { reason: "`{name}` isn't a reply field" } }
+    if @written.has(id) or outputs.has(id) { fail Mistake { reason: "`{name}` is written twice" } }
 
-    outputs.add(field)
+    outputs.add(id)
   }
 
   outputs.keys()
@@ -203,11 +200,14 @@ fn Draft.field_named(self, name: Str) -> FieldId {
 }
 
 fn Draft.finish(self) -> Message {
-  if @is_written.find(false) is some(field) {
-    fail BadLine { line: @line, reason: "no step writes `{@reply[field].name}`" }
-  }
-
+  for index, field in @reply { @check_written(:reply(index), field.name) }
   Message(@name, @buffer_size, @max_reply else @buffer_size, @request, @reply, @steps)
+}
+
+fn Draft.check_written(self, id: FieldId, name: Str) {
+  if not @written.has(id) {
+    fail BadLine { line: @line, reason: "no step writes `{name}`" }
+  }
 }
 
 fn check_name(name: Str, is_taken: Bool) {

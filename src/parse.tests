@@ -31,7 +31,7 @@ test "every kind of line is read" {
   expect pay.steps[1] == Step {
     name: "sign",
     inputs: [:request(0), :request(1), :reply(0)],
-    outputs: [1],
+    outputs: [:reply(1)],
     reads_first: true,
     after: [0],
   }
@@ -148,7 +148,7 @@ test "a generated description is read as it was written" (seed: u64) {
     steps.push(Step {
       name: "s{index}",
       inputs: inputs.map(input => input.1),
-      outputs,
+      outputs: outputs.map(field => FieldId.reply(field)),
       reads_first,
       after,
     })

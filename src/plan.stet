@@ -7,8 +7,8 @@ pub type Action =
   // Copies a request field into scratch, from the buffer or from elsewhere in scratch. It goes
   // a byte at a time, from the lowest up.
   | save(field: Size, from: Place, to: Size)
-  // Runs a step, with one source for each of its inputs.
-  | run(step: Size, sources: List<Place>)
+  // Runs a step, with one source for each of its inputs and one target for each of its outputs.
+  | run(step: Size, sources: List<Place>, targets: List<Place>)
   // Clears a gap in the reply.
   | zero(offset: Size, size: Size)
 

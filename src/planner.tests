@@ -1,6 +1,8 @@
 import ./model
 import ./packing { Problem }
-import ./samples { Shape, message_from, planted_message, random_message, solvable_message }
+import ./samples {
+  Shape, in_buffer, message_from, planted_message, random_message, solvable_message,
+}
 
 test "a small message gets the least scratch, and then the shortest reply" (seed: u64) {
   message = random_message(seed, 4, 4)
@@ -121,7 +123,8 @@ test "a reply that nearly fits after its request saves no more than it overlaps"
 
 test "a check runs before its input is overwritten" {
   message = message_from(4, "request pin 4; reply x 4; step answer: -> x; step verify: pin ->")
-  expect plan_message(message, 1).plan.actions == [:run(1, [samples.in_buffer(0)]), :run(0, [])]
+  expect plan_message(message, 1).plan.actions
+    == [:run(1, [in_buffer(0)], []), :run(0, [], [in_buffer(0)])]
 }
 
 test "a check's input is saved if it has to wait for the result that covers it" {

@@ -1,5 +1,5 @@
 // Words the plans, and the reasons why there isn't one.
-import ./message { Message }
+import ./message { FieldId, Message }
 import ./packing { Problem }
 import ./plan { Action, Place, Plan }
 import ./planner { CheckedPlan }
@@ -24,7 +24,7 @@ fn add_plan(edit out: Text, checked: CheckedPlan) {
   add_layout(edit out, message, plan)
   out.add("  scratch: {bytes(plan.scratch_size)}, {verdict}\n")
   out.add("  work:\n")
-  for action in plan.actions { out.add("    {action_text(message, plan, action)}\n") }
+  for action in plan.actions { out.add("    {action_text(message, action)}\n") }
   out.add("  checked: no input is lost, and the reply matches a run with two buffers\n\n")
 }
 
@@ -37,7 +37,7 @@ fn add_layout(edit out: Text, message: Message, plan: Plan) {
   }
 }
 
-fn action_text(message: Message, plan: Plan, action: Action) -> Text {
+fn action_text(message: Message, action: Action) -> Text {
   match action {
     :save(index, from, to) => {
       field = message.request[index]
@@ -45,23 +45,22 @@ fn action_text(message: Message, plan: Plan, action: Action) -> Text {
       target = Place { area: :scratch, offset: to }
       "{verb} {field.name}: {span(from, field.size)} -> {span(target, field.size)}"
     }
-    :run(index, sources) => {
+    :run(index, sources, targets) => {
       step = message.steps[index]
-      var text = "run  {step.name}:"
-      for at, input in step.inputs {
-        text.add(" {message.name_of(input)} {span(sources[at], message.size_of(input))}")
-      }
-
-      text.add(" ->")
-      for output in step.outputs {
-        field = message.reply[output]
-        text.add(" {field.name} {span(in_buffer(plan.offsets[output]), field.size)}")
-      }
-
-      text
+      inputs = operands(message, step.inputs, sources)
+      "run  {step.name}:{inputs} ->{operands(message, step.outputs, targets)}"
     }
     :zero(offset, size) => "zero {span(in_buffer(offset), size)}"
   }
+}
+
+fn operands(message: Message, ids: [FieldId], places: [Place]) -> Text {
+  var text = ""
+  for at, id in ids {
+    text.add(" {message.name_of(id)} {span(places[at], message.size_of(id))}")
+  }
+
+  text
 }
 
 pub fn problem_text(message: Message, problem: Problem) -> Text {

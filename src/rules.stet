@@ -11,7 +11,8 @@ pub spec fn is_safe(message: Message, plan: Plan) -> Bool {
     and every at, action in plan.actions {
       stays_inside(message, plan, action)
         and waits_its_turn(message, plan.actions[..at], action)
-        and loses_no_input(message, plan, plan.actions[..at], action)
+        and keeps_outputs_apart(message, action)
+        and loses_no_input(message, plan.actions[..at], action)
     }
 }
 
@@ -44,12 +45,12 @@ pub spec fn runs_each_step_once(message: Message, plan: Plan) -> Bool {
 }
 
 pub spec fn run_count(actions: [Action], step: Int) -> Int {
-  actions.count(action => action is :run(index, _) and index == step)
+  actions.count(action => action is :run(index, _, _) and index == step)
 }
 
 // If the action runs a step, the steps that it's `after` are among those that are done.
 pub spec fn waits_its_turn(message: Message, done: [Action], action: Action) -> Bool {
-  :run(index, _) = action else return true
+  :run(index, _, _) = action else return true
   step = message.steps.get(index) else return false
   every awaited in step.after { run_count(done, awaited) == 1 }
 }
@@ -62,15 +63,15 @@ pub spec fn stays_inside(message: Message, plan: Plan, action: Action) -> Bool {
         and is_inside(message, plan, from, message.request[field].size)
         and to + message.request[field].size <= plan.scratch_size
     }
-    :run(index, sources) => {
+    :run(index, sources, targets) => {
       step = message.steps.get(index) else return false
       sources.size == step.inputs.size
         and (every at, input in step.inputs {
           is_inside(message, plan, sources[at], size_of(message, input))
         })
-        and every field in step.outputs {
-          field < plan.offsets.size
-            and plan.offsets[field] + size_of(message, :reply(field)) <= message.buffer_size
+        and targets.size == step.outputs.size
+        and every at, output in step.outputs {
+          is_inside(message, plan, targets[at], size_of(message, output))
         }
     }
     :zero(offset, size) => offset + size <= message.buffer_size
@@ -88,67 +89,71 @@ pub spec fn size_of(message: Message, id: FieldId) -> Int {
   }
 }
 
+// If the action runs a step, each byte of each target belongs to that output and to no other.
+pub spec fn keeps_outputs_apart(message: Message, action: Action) -> Bool {
+  :run(index, _, targets) = action else return true
+  step = message.steps.get(index) else return false
+  targets.size == step.outputs.size and every at, target in targets {
+    every address in target.offset..target.offset + size_of(message, step.outputs[at]) {
+      output_at(message, step, targets, target.area, address) == at
+    }
+  }
+}
+
 // If the action runs a step after `done`, each field that it reads is intact at its source. That
 // goes for the results of other steps too, so those have run.
-pub spec fn loses_no_input(message: Message, plan: Plan, done: [Action], action: Action) -> Bool {
-  :run(index, sources) = action else return true
+pub spec fn loses_no_input(message: Message, done: [Action], action: Action) -> Bool {
+  :run(index, sources, targets) = action else return true
   step = message.steps.get(index) else return false
-  sources.size == step.inputs.size
-    and every at, input in step.inputs { is_intact(message, plan, done, step, input, sources[at]) }
+  sources.size == step.inputs.size and every at, input in step.inputs {
+    is_intact(message, done, step, targets, input, sources[at])
+  }
 }
 
 pub spec fn is_intact(
   message: Message,
-  plan: Plan,
   done: [Action],
   reader: Step,
+  targets: [Place],
   input: FieldId,
   source: Place,
 ) -> Bool {
   every address in source.offset..source.offset + size_of(message, input) {
-    origin(message, plan, done, source.area, address)
-        == byte_of(message, input, address - source.offset)
-      and (reader.reads_first
-        or source.area is :scratch
-        or output_at(message, plan, reader, address) is none)
+    origin(message, done, source.area, address) == byte_of(message, input, address - source.offset)
+      and ((reader.reads_first and source.area is :buffer)
+        or output_at(message, reader, targets, source.area, address) is none)
   }
 }
 
 // Once the work is done, each reply field is intact, and the rest of the reply is zero.
 pub spec fn ends_with_reply(message: Message, plan: Plan) -> Bool {
   every address in 0..plan.reply_size {
-    is_reply_byte(message, plan, address, origin(message, plan, plan.actions, :buffer, address))
+    is_reply_byte(message, plan, address, origin(message, plan.actions, :buffer, address))
   }
 }
 
 pub spec fn is_reply_byte(message: Message, plan: Plan, address: Int, byte: Origin) -> Bool {
   match byte {
-    :result(field, index) => {
+    :result(:reply(field), index) => {
       covers(message, plan, field, address) and index == address - plan.offsets[field]
     }
     :zero => every field in 0..message.reply.size { not covers(message, plan, field, address) }
-    :request(_) | :junk => false
+    else => false
   }
 }
 
 // Where a byte came from. `request` has the address that it was at when the request arrived.
-pub spec type Origin = request(address: Int) | result(field: Int, index: Int) | zero | junk
+pub spec type Origin = request(address: Int) | result(id: FieldId, index: Int) | zero | junk
 
 pub spec fn byte_of(message: Message, id: FieldId, index: Int) -> Origin {
   match id {
     :request(field) => :request((message.request.get(field)?.offset else 0) + index)
-    :reply(field) => :result(field, index)
+    else => :result(id, index)
   }
 }
 
 // Returns the origin of the byte that an address holds after the actions.
-pub spec fn origin(
-  message: Message,
-  plan: Plan,
-  done: [Action],
-  area: Area,
-  address: Int,
-) -> Origin {
+pub spec fn origin(message: Message, done: [Action], area: Area, address: Int) -> Origin {
   decreases (done.size, max(address, 0))
 
   last = done.last() else return if area is :buffer { :request(address) } else { :junk }
@@ -159,26 +164,45 @@ pub spec fn origin(
       // A copy goes from the lowest byte up, so it may have replaced this byte's source already.
       source = from.offset + address - to
       if from.area is :scratch and to <= source < address {
-        origin(message, plan, done, :scratch, source)
+        origin(message, done, :scratch, source)
       } else {
-        origin(message, plan, before, from.area, source)
+        origin(message, before, from.area, source)
       }
     }
-    :run(index, _)
-        if area is :buffer
-          and message.steps.get(index) is some(step)
-          and output_at(message, plan, step, address) is some(field) => {
-      :result(field, address - plan.offsets[field])
+    :run(index, _, targets)
+        if message.steps.get(index) is some(step)
+          and output_at(message, step, targets, area, address) is some(at) => {
+      :result(step.outputs[at], address - targets[at].offset)
     }
     :zero(offset, size) if area is :buffer and offset <= address < offset + size => :zero
-    else => origin(message, plan, before, area, address)
+    else => origin(message, before, area, address)
   }
 }
 
-// Returns the reply field that the step writes at an address, if there is one.
-pub spec fn output_at(message: Message, plan: Plan, step: Step, address: Int) -> Size? {
-  at = try step.outputs.find_where(field => covers(message, plan, field, address))
-  step.outputs[at]
+// Returns the position of the step's last output whose target has the address, if there is one.
+pub spec fn output_at(
+  message: Message,
+  step: Step,
+  targets: [Place],
+  area: Area,
+  address: Int,
+) -> Int? {
+  claim if result is some(at) {
+    0 <= at < min(targets.size, step.outputs.size)
+      and includes(targets[at], size_of(message, step.outputs[at]), area, address)
+  }
+
+  last = try targets.last()
+  at = targets.size - 1
+  if at < step.outputs.size and includes(last, size_of(message, step.outputs[at]), area, address) {
+    return at
+  }
+
+  output_at(message, step, targets[..at], area, address)
+}
+
+pub spec fn includes(place: Place, size: Int, area: Area, address: Int) -> Bool {
+  place.area == area and place.offset <= address < place.offset + size
 }
 
 pub spec fn covers(message: Message, plan: Plan, field: Int, address: Int) -> Bool {

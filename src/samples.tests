@@ -26,8 +26,8 @@ pub fn crossed_plan() -> Plan {
     scratch_size: 3,
     actions: [
       :save(0, in_buffer(0), 0),
-      :run(1, [in_buffer(3)]),
-      :run(0, [in_scratch(0)]),
+      :run(1, [in_buffer(3)], [in_buffer(0)]),
+      :run(0, [in_scratch(0)], [in_buffer(3)]),
       :zero(2, 1),
     ],
   }
@@ -44,7 +44,7 @@ pub fn moving_plan(from: Size, to: Size) -> Plan {
     actions: [
       :save(0, in_buffer(0), from),
       :save(0, in_scratch(from), to),
-      :run(0, [in_scratch(to)]),
+      :run(0, [in_scratch(to)], [in_buffer(0)]),
     ],
   }
 }

@@ -83,7 +83,8 @@ fn Scheduler.start(edit self, message: Message, graph: Graph, offsets: [Size]) {
     }
 
     for output in step.outputs {
-      (first, past) = message.request_under(offsets[output], message.reply[output].size)
+      :reply(result) = output else continue
+      (first, past) = message.request_under(offsets[result], message.reply[result].size)
       for field in first..past {
         readers_allowed = Int(@fields[field].read_first_by == index)
         if @fields[field].readers_left > readers_allowed {

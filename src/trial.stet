@@ -3,8 +3,8 @@
 // step.
 import random
 import ./audit { Flaw }
-import ./message { Message }
-import ./plan { Plan }
+import ./message { Message, Step }
+import ./plan { Place, Plan }
 
 // A wrong byte can match by chance, so one request isn't enough.
 const request_count = 4
@@ -34,7 +34,10 @@ fn in_two_buffers(message: Message, plan: Plan, request: [u8]) -> List<u8> {
       }
     }
 
-    stand_in.write(message, plan, step.outputs, edit reply)
+    for output in step.outputs {
+      :reply(field) = output else continue
+      stand_in.write(edit reply[plan.offsets[field]..][..message.size_of(output)])
+    }
   }
 
   reply
@@ -50,16 +53,16 @@ fn in_one_buffer(message: Message, plan: Plan, request: [u8]) -> List<u8> {
         source = from.offset + at
         scratch[to + at] = if from.area is :buffer { buffer[source] } else { scratch[source] }
       }
-      :run(index, sources) => {
+      :run(index, sources, targets) => {
         step = message.steps[index]
         var stand_in = StandIn.new(index)
-        if not step.reads_first { stand_in.write(message, plan, step.outputs, edit buffer) }
+        if not step.reads_first { stand_in.write_outputs(message, step, targets, edit buffer) }
         for at, source in sources {
           area = if source.area is :buffer { buffer[..] } else { scratch[..] }
           stand_in.read(area[source.offset..][..message.size_of(step.inputs[at])])
         }
 
-        stand_in.write(message, plan, step.outputs, edit buffer)
+        stand_in.write_outputs(message, step, targets, edit buffer)
       }
       :zero(offset, size) => buffer[offset..offset + size].fill(0)
     }
@@ -83,12 +86,16 @@ fn StandIn.read(edit self, input: [u8]) {
   for byte in input { @mix(byte) }
 }
 
-fn StandIn.write(self, message: Message, plan: Plan, outputs: [Size], edit buffer: [u8]) {
+fn StandIn.write(edit self, edit output: [u8]) {
+  for edit byte in output {
+    @mix(0)
+    byte = u8.wrap(@state)
+  }
+}
+
+fn StandIn.write_outputs(self, message: Message, step: Step, targets: [Place], edit buffer: [u8]) {
   var stream = copy self
-  for field in outputs {
-    for edit byte in buffer[plan.offsets[field]..][..message.reply[field].size] {
-      stream.mix(0)
-      byte = u8.wrap(stream.state)
-    }
+  for at, target in targets {
+    stream.write(edit buffer[target.offset..][..message.size_of(step.outputs[at])])
   }
 }

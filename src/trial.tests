@@ -17,7 +17,7 @@ test "a late save, a missing step or a gap that isn't cleared changes the reply"
 }
 
 test "a step that doesn't read first spoils an input that's under its output" {
-  actions: List<Action> = [:run(0, [in_buffer(0)])]
+  actions: List<Action> = [:run(0, [in_buffer(0)], [in_buffer(0)])]
   plan = Plan { offsets: [0], reply_size: 2, scratch_size: 0, actions }
   check(message_from(2, "request a 2; reply x 2; step s reads_first: a -> x"), plan)
   expect check(message_from(2, "request a 2; reply x 2; step s: a -> x"), plan) fails :reply_differs
