@@ -1,5 +1,5 @@
 import ./audit
-import ./samples { crossed, crossed_plan, in_buffer, in_scratch, message_from }
+import ./samples { crossed, crossed_plan, message_from }
 import ./trial
 
 test "a field is saved just before it's overwritten" {
@@ -17,7 +17,7 @@ test "a finished input, or one that nothing reads, isn't saved" {
 test "a step's own input is saved unless the step reads first" {
   streaming = message_from(2, "request a 2; reply x 2; step s: a -> x")
   expect plan(streaming, [0], [0]).actions
-    == [:save(0, in_buffer(0), 0), :run(0, [in_scratch(0)], [in_buffer(0)])]
+    == [:save(:request(0), in_buffer(0), 0), :run(0, [in_scratch(0)], [in_buffer(0)])]
   reading_first = message_from(2, "request a 2; reply x 2; step s reads_first: a -> x")
   expect plan(reading_first, [0], [0]).scratch_size == 0
 }
@@ -28,7 +28,35 @@ test "a saved field slides down to make room for another" {
     step s: -> x; step t: a -> y; step u: b c -> z
     """)
   result = plan(message, [0, 2, 4], [0, 1, 2])
-  expect result.scratch_size == 5 and result.actions.has(:save(1, in_scratch(2), 0))
+  expect result.scratch_size == 5 and result.actions.has(:save(:request(1), in_scratch(2), 0))
   audit.check(message, result)
   trial.check(message, result)
+}
+
+test "a working value has its room from its writer to its last reader, if it has one" {
+  expect plan(samples.ladder(), [0], [0, 1, 2]) == samples.ladder_plan()
+}
+
+test "a step's saves get room first, and then its working values as it lists them" {
+  message = message_from(2, "request a 2; temp p 1; temp q 3; reply x 2; step s: a -> q x p")
+  expect plan(message, [0], [0]).actions == [
+    :save(:request(0), in_buffer(0), 0),
+    :run(0, [in_scratch(0)], [in_scratch(2), in_buffer(0), in_scratch(5)]),
+    :zero(in_scratch(0), 6),
+  ]
+}
+
+test "a working value is moved to make room, but not before it's written" {
+  message = message_from(1, """
+    temp below 1; temp kept 2; temp above 3; temp p 2; temp q 2
+    step s: -> below kept above; step t: kept -> p q
+    """)
+
+  // At first p gets scratch[3..5], and then both it and kept have to slide down for q.
+  expect plan(message, [], [0, 1]).actions == [
+    :run(0, [], [in_scratch(0), in_scratch(1), in_scratch(3)]),
+    :save(:temp(1), in_scratch(1), 0),
+    :run(1, [in_scratch(0)], [in_scratch(2), in_scratch(4)]),
+    :zero(in_scratch(0), 6),
+  ]
 }

@@ -12,6 +12,7 @@ pub table Flaw  | description: Str {
   wrong_steps   | "it doesn't run each step once, with all of its inputs and outputs"
   too_early     | "a step runs before one that it's after"
   outputs_clash | "two of a step's outputs overlap"
+  temp_exposed  | "a working value is put in the buffer, or the scratch space isn't wiped"
   reply_damaged | "a reply field is overwritten, or a gap isn't cleared"
   reply_differs | "the reply differs from the two-buffer reply"
 }
@@ -65,6 +66,9 @@ pub fn check(message: Message, plan: Plan) {
 
   if has_run.has(false) { fail Flaw.wrong_steps }
   memory.check_reply(message, plan, owners)
+  if not message.temps.is_empty() and memory.scratch.any(content => content is not :zero) {
+    fail Flaw.temp_exposed
+  }
 }
 
 fn check_layout(message: Message, plan: Plan) {
@@ -135,6 +139,7 @@ fn Memory.perform(edit self, message: Message, plan: Plan, at: Size) {
   proved require @follows(message, plan, plan.actions[..at])
   claim if succeeds { @follows(message, plan, plan.actions[..at + 1]) }
   claim if succeeds { rules.stays_inside(message, plan, plan.actions[at]) }
+  claim if succeeds { rules.keeps_temps_in_scratch(message, plan.actions[at]) }
   claim if succeeds { rules.keeps_outputs_apart(message, plan.actions[at]) }
   claim if succeeds {
     rules.loses_no_input(message, plan.actions[..at], plan.actions[at])
@@ -142,10 +147,10 @@ fn Memory.perform(edit self, message: Message, plan: Plan, at: Size) {
 
   match plan.actions[at] {
     :save(field, from, to) => {
-      size = message.request[field].size
+      size = message.size_of(field)
       if from.area is :scratch and from.offset < to < from.offset + size { fail Flaw.move_overlaps }
-      if not @has(message, from, :request(field)) { fail Flaw.input_lost }
-      write(edit @scratch, to, size, :request(field))
+      if not @has(message, from, field) { fail Flaw.input_lost }
+      write(edit @scratch, to, size, field)
     }
     :run(index, sources, targets) => {
       step = message.steps[index]
@@ -162,12 +167,19 @@ fn Memory.perform(edit self, message: Message, plan: Plan, at: Size) {
 
       if step.reads_first { write_outputs(edit @buffer, :buffer, message, step, targets) }
       for position, output in step.outputs {
+        if output is :temp(_) and targets[position].area is :buffer { fail Flaw.temp_exposed }
         if not @has(message, targets[position], output) { fail Flaw.outputs_clash }
       }
     }
-    :zero(offset, size) => {
-      if offset + size > plan.reply_size { fail Flaw.out_of_bounds }
-      @buffer[offset..offset + size].fill(:zero)
+    :zero(place, size) => {
+      end = place.offset + size
+      if place.area is :buffer {
+        if end > plan.reply_size { fail Flaw.out_of_bounds }
+        @buffer[place.offset..end].fill(:zero)
+      } else {
+        if end > plan.scratch_size { fail Flaw.out_of_bounds }
+        @scratch[place.offset..end].fill(:zero)
+      }
     }
   }
 }

@@ -1,6 +1,5 @@
-import ./samples {
-  crossed, crossed_plan, in_buffer, in_place, in_scratch, message_from, moving_plan,
-}
+import ./plan { in_buffer, in_scratch }
+import ./samples { crossed, crossed_plan, in_place, ladder, ladder_plan, message_from, moving_plan }
 
 fn check_actions(actions: [Action]) { check(crossed(), Plan { ..crossed_plan(), actions }) }
 
@@ -10,7 +9,7 @@ test "an input that's overwritten before it's saved is noticed" {
   [save, first, second, zero] = crossed_plan().actions else panic("it has four actions")
   expect check_actions([first, :run(0, [in_buffer(0)], [in_buffer(3)]), zero]) fails :input_lost
   expect check_actions([first, save, second, zero]) fails :input_lost
-  expect check_actions([:zero(2, 1), save, first, second]) fails :input_lost
+  expect check_actions([:zero(in_buffer(2), 1), save, first, second]) fails :input_lost
   expect check_actions([
     save,
     first,
@@ -26,7 +25,7 @@ test "each step has to run once, and the gaps have to be cleared" {
   expect check_actions([save, first, :run(0, [], [in_buffer(3)]), zero]) fails :wrong_steps
   expect check_actions([save, first, :run(0, [in_scratch(0)], []), zero]) fails :wrong_steps
   expect check_actions([save, first, second]) fails :reply_damaged
-  expect check_actions([save, first, second, :zero(1, 2)]) fails :reply_damaged
+  expect check_actions([save, first, second, :zero(in_buffer(1), 2)]) fails :reply_damaged
 }
 
 test "a plan has to keep its pins and its sizes" {
@@ -59,11 +58,11 @@ test "a move may overlap itself on the way down, but not on the way up" {
 test "nothing is read, saved or cleared outside the buffer or the scratch space" {
   [save, first, second, zero] = crossed_plan().actions else panic("it has four actions")
   wrong: List<List<Action>> = [
-    [:save(0, in_buffer(5), 0), first, second, zero],
-    [:save(0, in_buffer(0), 1), first, :run(0, [in_scratch(1)], [in_buffer(3)]), zero],
+    [:save(:request(0), in_buffer(5), 0), first, second, zero],
+    [:save(:request(0), in_buffer(0), 1), first, :run(0, [in_scratch(1)], [in_buffer(3)]), zero],
     [save, :run(1, [in_buffer(4)], [in_buffer(0)]), second, zero],
     [save, first, :run(0, [in_scratch(1)], [in_buffer(3)]), zero],
-    [save, first, second, zero, :zero(7, 1)],
+    [save, first, second, zero, :zero(in_buffer(7), 1)],
   ]
   expect check_actions(wrong[each(0..5)]) fails :out_of_bounds
 }
@@ -72,7 +71,7 @@ test "a step can't read a result that has been cleared" {
   message = message_from(2, "reply x 1; reply y 1; step s: -> x; step t: x -> y")
   actions: List<Action> = [
     :run(0, [], [in_buffer(0)]),
-    :zero(0, 1),
+    :zero(in_buffer(0), 1),
     :run(1, [in_buffer(0)], [in_buffer(1)]),
   ]
   plan = Plan { offsets: [0, 1], reply_size: 2, scratch_size: 0, actions }
@@ -101,4 +100,25 @@ test "a step can't run before any that it's after, though others may come betwee
   check(message, Plan { ..plan, actions: [b, a, c, d] })
   wrong: List<List<Action>> = [[a, d, b, c], [b, c, d, a], [d, a, b, c]]
   expect check(message, Plan { ..plan, actions: wrong[each(0..3)] }) fails :too_early
+}
+
+test "a working value stays in the reported scratch, off its step's inputs and other outputs" {
+  check(ladder(), ladder_plan())
+  expect check(ladder(), ladder_plan(room: in_buffer(0))) fails :temp_exposed
+  expect check(ladder(), ladder_plan(room: in_scratch(5))) fails :out_of_bounds
+  expect check(ladder(), ladder_plan(room: in_scratch(each(0, 1)))) fails :input_lost
+  expect check(ladder(), ladder_plan(room: in_scratch(each(2, 3)))) fails :outputs_clash
+}
+
+test "scratch has to be wiped whole, once the working values are finished" {
+  [first, second, seal, wipe] = ladder_plan().actions else panic("it has four actions")
+  with_actions: List<(List<Action>, Flaw)> = [
+    ([first, second, seal], :temp_exposed),
+    ([first, second, seal, :zero(in_scratch(0), 4)], :temp_exposed),
+    ([first, second, seal, :zero(in_scratch(0), 6)], :out_of_bounds),
+    ([first, second, wipe, seal], :input_lost),
+    ([:save(:temp(0), in_scratch(2), 0), first, second, seal, wipe], :input_lost),
+  ]
+  (actions, expected) = with_actions[each(0..5)]
+  expect check(ladder(), Plan { ..ladder_plan(), actions }) fails flaw and flaw == expected
 }

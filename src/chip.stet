@@ -21,12 +21,16 @@ pub spec fn Code.byte(self, field: FieldId, index: Int, inputs: [List<u8>]) -> u
 }
 
 // Whatever the request is, whatever else is in memory and whatever the steps compute, a safe plan
-// leaves the reply that a chip with a second buffer would have built.
+// leaves the reply that a chip with a second buffer would have built. If there are working
+// values, it leaves only zeros in scratch.
 pub proof fn matches_two_buffers(message: Message, plan: Plan, code: Code, start: Chip) {
   require rules.is_safe(message, plan)
   require start.buffer.size == message.buffer_size and start.scratch.size == plan.scratch_size
   claim in_one_buffer(message, code, start, plan.actions).buffer[..plan.reply_size]
     == in_two_buffers(message, plan, code, start.buffer)
+  claim if message.temps.size > 0 {
+    every byte in in_one_buffer(message, code, start, plan.actions).scratch { byte == 0 }
+  }
 
   one_buffer_agrees(message, plan, code, start, plan.actions.size)
 }
@@ -88,7 +92,7 @@ pub spec fn in_one_buffer(message: Message, code: Code, start: Chip, done: [Acti
   last = done.last() else return start
   chip = in_one_buffer(message, code, start, done[..done.size - 1])
   match last {
-    :save(field, from, to) => copied(chip, from, to, rules.size_of(message, :request(field)))
+    :save(field, from, to) => copied(chip, from, to, rules.size_of(message, field))
     :run(index, sources, targets) => {
       step = message.steps.get(index) else return chip
       inputs = inputs_seen(message, code, chip, step, sources, targets)
@@ -97,14 +101,18 @@ pub spec fn in_one_buffer(message: Message, code: Code, start: Chip, done: [Acti
         scratch: with_results(message, code, chip, step, inputs, targets, :scratch),
       }
     }
-    :zero(offset, size) => {
-      buffer = range_list(0, chip.buffer.size).map(address => {
-        if offset <= address < offset + size { u8(0) } else { chip.buffer[address] }
-      })
-
-      Chip { ..chip, buffer }
+    :zero(place, size) => Chip {
+      buffer: with_zeros(chip, place, size, :buffer),
+      scratch: with_zeros(chip, place, size, :scratch),
     }
   }
+}
+
+pub spec fn with_zeros(chip: Chip, place: Place, size: Int, area: Area) -> [u8] {
+  bytes = area_of(chip, area)
+  range_list(0, bytes.size).map(address => {
+    if rules.includes(place, size, area, address) { u8(0) } else { bytes[address] }
+  })
 }
 
 // Copies into scratch a byte at a time, from the lowest up.

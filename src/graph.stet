@@ -11,6 +11,7 @@ pub data Graph {
   nodes: List<Node>,         // one for each step
   reader_counts: List<Int>,  // one for each request field
   writers: List<Size>,       // one for each reply field
+  temp_writers: List<Size>,  // one for each working value
 }
 
 pub fn Graph.new(message: Message) -> Graph {
@@ -18,11 +19,13 @@ pub fn Graph.new(message: Message) -> Graph {
     nodes: List.filled(message.steps.size, Node {}),
     reader_counts: List.filled(message.request.size, 0),
     writers: List<Size>.filled(message.reply.size, 0),
+    temp_writers: List<Size>.filled(message.temps.size, 0),
   }
 
   for index, step in message.steps {
     for output in step.outputs {
       if output is :reply(field) { graph.writers[field] = index }
+      if output is :temp(temp) { graph.temp_writers[temp] = index }
     }
 
     for earlier in step.after { graph.link(earlier, index) }
@@ -33,6 +36,7 @@ pub fn Graph.new(message: Message) -> Graph {
           graph.reader_counts[field] += 1
         }
         :reply(field) => graph.link(graph.writers[field], index)
+        :temp(temp) => graph.link(graph.temp_writers[temp], index)
       }
     }
   }

@@ -4,14 +4,23 @@
 // chip that has room for only one message.
 pub const max_buffer = 1 << 20
 
+// The most that a message's working values may add up to.
+pub const max_temp_bytes = 1 << 20
+
 pub type Offset = Int where 0 <= it <= max_buffer
 pub type Length = Int where 1 <= it <= max_buffer
 
 pub data RequestField { name: Text, size: Length, offset: Offset }
 pub data ReplyField { name: Text, size: Length, pin: Offset? }
 
-// A position in a message's list of request fields, or in its list of reply fields.
-pub type FieldId = request(Size) | reply(Size)
+// A working value, which isn't part of the reply and lives only in scratch.
+pub data Temp { name: Text, size: Length }
+
+// A position in a message's list of request fields, of reply fields or of working values.
+pub type FieldId = request(Size) | reply(Size) | temp(Size)
+
+// How long each of those lists is.
+pub spec data Counts { request: Int, reply: Int, temps: Int }
 
 pub data Step {
   name: Text,
@@ -27,12 +36,15 @@ pub type Message {
   pub readonly max_reply: Length,
   pub readonly request: List<RequestField>,
   pub readonly reply: List<ReplyField>,
+  pub readonly temps: List<Temp>,
   pub readonly steps: List<Step>,
 }
   claim @max_reply <= @buffer_size
   claim is_laid_out(@request, @buffer_size)
-  claim can_run_as_listed(@steps, @request.size, @reply.size)
+  claim can_run_as_listed(@steps, counts(@request, @reply, @temps))
   claim every field in 0..@reply.size { has_writer(@steps, :reply(field)) }
+  claim every temp in 0..@temps.size { has_writer(@steps, :temp(temp)) }
+  claim @temps.sum(temp => temp.size) <= max_temp_bytes
 
 // The request's fields are inside the buffer, in order of offset, and don't overlap.
 pub spec fn is_laid_out(request: [RequestField], buffer_size: Int) -> Bool {
@@ -43,32 +55,37 @@ pub spec fn is_laid_out(request: [RequestField], buffer_size: Int) -> Bool {
   }
 }
 
-pub spec fn can_run_as_listed(steps: [Step], request_count: Int, reply_count: Int) -> Bool {
-  every index, step in steps { can_follow(steps[..index], step, request_count, reply_count) }
+pub spec fn counts(request: [RequestField], reply: [ReplyField], temps: [Temp]) -> Counts {
+  Counts { request: request.size, reply: reply.size, temps: temps.size }
+}
+
+pub spec fn can_run_as_listed(steps: [Step], listed: Counts) -> Bool {
+  every index, step in steps { can_follow(steps[..index], step, listed) }
 }
 
 // The step waits only for earlier steps, reads only request fields and earlier results, and writes
 // only new results, if any.
-pub spec fn can_follow(earlier: [Step], step: Step, request_count: Int, reply_count: Int) -> Bool {
+pub spec fn can_follow(earlier: [Step], step: Step, listed: Counts) -> Bool {
   has_no_repeats(step.inputs)
     and has_no_repeats(step.outputs)
     and (every awaited in step.after { awaited < earlier.size })
     and (every output in step.outputs {
-      is_result(output, reply_count) and not has_writer(earlier, output)
+      is_result(output, listed) and not has_writer(earlier, output)
     })
-    and every input in step.inputs { can_read(earlier, input, request_count, reply_count) }
+    and every input in step.inputs { can_read(earlier, input, listed) }
 }
 
-pub spec fn can_read(earlier: [Step], id: FieldId, request_count: Int, reply_count: Int) -> Bool {
-  if id is :request(field) { return field < request_count }
-  is_result(id, reply_count) and has_writer(earlier, id)
+pub spec fn can_read(earlier: [Step], id: FieldId, listed: Counts) -> Bool {
+  if id is :request(field) { return field < listed.request }
+  is_result(id, listed) and has_writer(earlier, id)
 }
 
 // It's in the message, and is for a step to write.
-pub spec fn is_result(id: FieldId, reply_count: Int) -> Bool {
+pub spec fn is_result(id: FieldId, listed: Counts) -> Bool {
   match id {
     :request(_) => false
-    :reply(field) => field < reply_count
+    :reply(field) => field < listed.reply
+    :temp(temp) => temp < listed.temps
   }
 }
 
@@ -90,14 +107,17 @@ pub fn Message.new(
   max_reply: Length,
   request: [RequestField],
   reply: [ReplyField],
+  temps: [Temp],
   steps: [Step],
 ) -> Message {
   proved require max_reply <= buffer_size
   proved require is_laid_out(request, buffer_size)
-  proved require can_run_as_listed(steps, request.size, reply.size)
+  proved require can_run_as_listed(steps, counts(request, reply, temps))
   proved require every field in 0..reply.size { has_writer(steps, :reply(field)) }
+  proved require every temp in 0..temps.size { has_writer(steps, :temp(temp)) }
+  proved require temps.sum(temp => temp.size) <= max_temp_bytes
 
-  Message { name, buffer_size, max_reply, request, reply, steps }
+  Message { name, buffer_size, max_reply, request, reply, temps, steps }
 }
 
 pub fn RequestField.end(self) -> Int { @offset + @size }
@@ -110,6 +130,7 @@ pub fn Message.name_of(self, id: FieldId) -> Str {
   match id {
     :request(field) => @request[field].name
     :reply(field) => @reply[field].name
+    :temp(temp) => @temps[temp].name
   }
 }
 
@@ -117,6 +138,7 @@ pub fn Message.size_of(self, id: FieldId) -> Length {
   match id {
     :request(field) => @request[field].size
     :reply(field) => @reply[field].size
+    :temp(temp) => @temps[temp].size
   }
 }
 

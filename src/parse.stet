@@ -1,5 +1,8 @@
 // Reads a description of a chip's messages. README.md gives the format.
-import ./message { FieldId, Length, Message, Offset, ReplyField, RequestField, Step, max_buffer }
+import ./message {
+  FieldId, Length, Message, Offset, ReplyField, RequestField, Step, Temp, max_buffer,
+  max_temp_bytes,
+}
 
 pub data BadLine { line: Int, reason: Text }
 
@@ -14,6 +17,8 @@ type Draft {
   max_reply: Length? = none,
   request: List<RequestField> = [],
   reply: List<ReplyField> = [],
+  temps: List<Temp> = [],
+  temp_bytes: Int = 0,
   steps: List<Step> = [],
   fields: Map<Text, FieldId> = Map(),
   step_indexes: Map<Text, Size> = Map(),
@@ -21,13 +26,15 @@ type Draft {
 }
   claim if @max_reply is some(size) { size <= @buffer_size }
   claim message.is_laid_out(@request, @buffer_size)
-  claim message.can_run_as_listed(@steps, @request.size, @reply.size)
+  claim message.can_run_as_listed(@steps, message.counts(@request, @reply, @temps))
+  claim @temp_bytes == @temps.sum(temp => temp.size) and @temp_bytes <= max_temp_bytes
   claim every id: FieldId { @written.has(id) == message.has_writer(@steps, id) }
   claim every _, index in @step_indexes { index < @steps.size }
   claim every _, id in @fields {
     match id {
       :request(field) => field < @request.size
       :reply(field) => field < @reply.size
+      :temp(temp) => temp < @temps.size
     }
   }
 
@@ -63,6 +70,7 @@ fn Parser.read_line(edit self, text: Str, line: Int) {
     ["request", name, size, "at", at] => @current().add_request(name, length(size), offset(at))
     ["reply", name, size] => @current().add_reply(name, length(size), none)
     ["reply", name, size, "at", at] => @current().add_reply(name, length(size), offset(at))
+    ["temp", name, size] => @current().add_temp(name, length(size))
     ["step", ..] => @current().add_step(text)
     [keyword, ..] => fail expected_form(keyword)
   }
@@ -73,8 +81,9 @@ fn expected_form(keyword: Str) -> Mistake {
     "buffer" | "max_reply" => "`{keyword} SIZE`"
     "message" => "`message NAME`"
     "request" | "reply" => "`{keyword} NAME SIZE [at OFFSET]`"
+    "temp" => "`temp NAME SIZE`"
     "step" => "`step NAME [reads_first] [after STEP...]: INPUT... -> OUTPUT...`"
-    else => "buffer, message, max_reply, request, reply or step, but found `{keyword}`"
+    else => "buffer, message, max_reply, request, reply, temp or step, but found `{keyword}`"
   }
 
   Mistake { reason: "expected {form}" }
@@ -123,6 +132,17 @@ fn Draft.add_reply(edit self, name: Str, size: Length, pin: Offset?) {
   @reply.push(ReplyField { name, size, pin })
 }
 
+fn Draft.add_temp(edit self, name: Str, size: Length) {
+  check_name(name, is_taken: @fields.has(name))
+  if @temp_bytes + size > max_temp_bytes {
+    fail Mistake { reason: "the working values add up to more than {max_temp_bytes} bytes" }
+  }
+
+  @fields[name] = :temp(@temps.size)
+  @temps.push(Temp { name, size })
+  @temp_bytes += size
+}
+
 fn Draft.add_step(edit self, text: Str) {
   (head, some(body)) = text.cut(':') else fail expected_form("step")
   (reads, some(writes)) = body.cut_text("->") else fail expected_form("step")
@@ -160,7 +180,9 @@ fn Draft.read_after(self, words: [Str]) -> List<Size> {
 fn Draft.read_inputs(self, names: Str) -> List<FieldId> {
   claim if succeeds { message.has_no_repeats(result) }
   claim if succeeds {
-    every input in result { message.can_read(@steps, input, @request.size, @reply.size) }
+    every input in result {
+      message.can_read(@steps, input, message.counts(@request, @reply, @temps))
+    }
   }
 
   var inputs = Set<FieldId>()
@@ -180,13 +202,18 @@ fn Draft.read_inputs(self, names: Str) -> List<FieldId> {
 fn Draft.read_outputs(self, names: Str) -> List<FieldId> {
   claim if succeeds { message.has_no_repeats(result) }
   claim if succeeds {
-    every id in result { message.is_result(id, @reply.size) and not @written.has(id) }
+    every id in result {
+      message.is_result(id, message.counts(@request, @reply, @temps)) and not @written.has(id)
+    }
   }
 
   var outputs = Set<FieldId>()
   for name in names.words() {
     id = @field_named(name)
-    if id is :request(_) { fail Mistake { reason: "`{name}` isn't a reply field" } }
+    if id is :request(_) {
+      fail Mistake { reason: "`{name}` isn't a reply field or a working value" }
+    }
+
     if @written.has(id) or outputs.has(id) { fail Mistake { reason: "`{name}` is written twice" } }
 
     outputs.add(id)
@@ -201,7 +228,8 @@ fn Draft.field_named(self, name: Str) -> FieldId {
 
 fn Draft.finish(self) -> Message {
   for index, field in @reply { @check_written(:reply(index), field.name) }
-  Message(@name, @buffer_size, @max_reply else @buffer_size, @request, @reply, @steps)
+  for index, temp in @temps { @check_written(:temp(index), temp.name) }
+  Message(@name, @buffer_size, @max_reply else @buffer_size, @request, @reply, @temps, @steps)
 }
 
 fn Draft.check_written(self, id: FieldId, name: Str) {

@@ -84,7 +84,7 @@ test "a bad step is refused" {
   expect mistake_in("step s: b -> x") == "5: no field named `b` is listed above"
   expect mistake_in("step s: a a -> x") == "5: `a` is listed twice"
   expect mistake_in("step s: x -> x") == "5: `x` is read before the step that writes it"
-  expect mistake_in("step s: -> a") == "5: `a` isn't a reply field"
+  expect mistake_in("step s: -> a") == "5: `a` isn't a reply field or a working value"
   expect mistake_in("step s: -> x x") == "5: `x` is written twice"
   expect mistake_in("step s: -> x\nstep t: -> x") == "6: `x` is written twice"
   expect mistake_in("reply y 1\nstep s: -> x\nstep s: -> y") == "7: the name `s` is already used"
@@ -107,6 +107,25 @@ test "a step may be named `after` or `reads_first`" {
   [read] = messages(header + lines) else panic("expected one message")
   expect read.steps.map(step => copy step.after) == [[], [0], [1, 0]]
   expect not read.steps.any(step => step.reads_first)
+}
+
+test "a bad working value is refused" {
+  expect mistake_in(each("temp k", "temp k 1 at 0")) == "5: expected `temp NAME SIZE`"
+  expect mistake_in("temp k {each(0, 1048577)}").starts_with("5: expected a size")
+  expect mistake_in("temp k- 1").starts_with("5: a name can only have")
+  expect mistake_in("temp x 1") == "5: the name `x` is already used"
+  expect mistake_in("temp k 1\nreply k 1") == "6: the name `k` is already used"
+  expect mistake_in("step s: -> k x\ntemp k 1") == "5: no field named `k` is listed above"
+  expect mistake_in("temp k 1\nstep s: k -> k") == "6: `k` is read before the step that writes it"
+  expect mistake_in("temp k 1\nstep s: -> k k") == "6: `k` is written twice"
+  expect mistake_in("temp k 1\nstep s: -> k\nstep t: -> k") == "7: `k` is written twice"
+  expect mistake_in("temp session_key 1\nstep s: -> x") == "2: no step writes `session_key`"
+}
+
+test "each message's working values may add up to 1,048,576 bytes, whatever the buffer's size" {
+  full = "temp k 1048575\ntemp l 1\nstep s: -> k x l\n"
+  expect mistake_in(full + "message n\ntemp k 1048576\nstep s: -> k") == "none"
+  expect mistake_in(full + "temp m 1") == "8: the working values add up to more than 1048576 bytes"
 }
 
 // The proofs start from a Message, so they can't see a size, a pin or an input that's misread.

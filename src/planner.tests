@@ -1,8 +1,7 @@
 import ./model
 import ./packing { Problem }
-import ./samples {
-  Shape, in_buffer, message_from, planted_message, random_message, solvable_message,
-}
+import ./plan { in_buffer }
+import ./samples { Shape, message_from, planted_message, random_message, solvable_message }
 
 test "a small message gets the least scratch, and then the shortest reply" (seed: u64) {
   message = random_message(seed, 4, 4)

@@ -1,7 +1,7 @@
 // Words the plans, and the reasons why there isn't one.
 import ./message { FieldId, Message }
 import ./packing { Problem }
-import ./plan { Action, Place, Plan }
+import ./plan { Action, Place, Plan, in_buffer, in_scratch }
 import ./planner { CheckedPlan }
 
 pub fn plans(all: [CheckedPlan]) -> Text {
@@ -39,18 +39,17 @@ fn add_layout(edit out: Text, message: Message, plan: Plan) {
 
 fn action_text(message: Message, action: Action) -> Text {
   match action {
-    :save(index, from, to) => {
-      field = message.request[index]
+    :save(field, from, to) => {
+      size = message.size_of(field)
       verb = if from.area is :buffer { "save" } else { "move" }
-      target = Place { area: :scratch, offset: to }
-      "{verb} {field.name}: {span(from, field.size)} -> {span(target, field.size)}"
+      "{verb} {message.name_of(field)}: {span(from, size)} -> {span(in_scratch(to), size)}"
     }
     :run(index, sources, targets) => {
       step = message.steps[index]
       inputs = operands(message, step.inputs, sources)
       "run  {step.name}:{inputs} ->{operands(message, step.outputs, targets)}"
     }
-    :zero(offset, size) => "zero {span(in_buffer(offset), size)}"
+    :zero(place, size) => "zero {span(place, size)}"
   }
 }
 
@@ -75,8 +74,6 @@ pub fn problem_text(message: Message, problem: Problem) -> Text {
     :gave_up => "gave up fitting its free fields around the pinned ones; try a higher --effort"
   }
 }
-
-fn in_buffer(offset: Size) -> Place { Place { area: :buffer, offset } }
 
 fn span(place: Place, size: Size) -> Text {
   "{place.area.name}[{place.offset}..{place.offset + size}]"

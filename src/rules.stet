@@ -8,9 +8,11 @@ pub spec fn is_safe(message: Message, plan: Plan) -> Bool {
     and keeps_fields_apart(message, plan)
     and runs_each_step_once(message, plan)
     and ends_with_reply(message, plan)
+    and wipes_scratch(message, plan)
     and every at, action in plan.actions {
       stays_inside(message, plan, action)
         and waits_its_turn(message, plan.actions[..at], action)
+        and keeps_temps_in_scratch(message, action)
         and keeps_outputs_apart(message, action)
         and loses_no_input(message, plan.actions[..at], action)
     }
@@ -59,9 +61,8 @@ pub spec fn waits_its_turn(message: Message, done: [Action], action: Action) -> 
 pub spec fn stays_inside(message: Message, plan: Plan, action: Action) -> Bool {
   match action {
     :save(field, from, to) => {
-      field < message.request.size
-        and is_inside(message, plan, from, message.request[field].size)
-        and to + message.request[field].size <= plan.scratch_size
+      size = size_of(message, field)
+      size > 0 and is_inside(message, plan, from, size) and to + size <= plan.scratch_size
     }
     :run(index, sources, targets) => {
       step = message.steps.get(index) else return false
@@ -74,7 +75,7 @@ pub spec fn stays_inside(message: Message, plan: Plan, action: Action) -> Bool {
           is_inside(message, plan, targets[at], size_of(message, output))
         }
     }
-    :zero(offset, size) => offset + size <= message.buffer_size
+    :zero(place, size) => is_inside(message, plan, place, size)
   }
 }
 
@@ -86,6 +87,16 @@ pub spec fn size_of(message: Message, id: FieldId) -> Int {
   match id {
     :request(field) => message.request.get(field)?.size else 0
     :reply(field) => message.reply.get(field)?.size else 0
+    :temp(temp) => message.temps.get(temp)?.size else 0
+  }
+}
+
+// If the action runs a step, the working values that it writes go to scratch.
+pub spec fn keeps_temps_in_scratch(message: Message, action: Action) -> Bool {
+  :run(index, _, targets) = action else return true
+  step = message.steps.get(index) else return false
+  targets.size == step.outputs.size and every at, output in step.outputs {
+    if output is :temp(_) { targets[at].area is :scratch }
   }
 }
 
@@ -101,7 +112,7 @@ pub spec fn keeps_outputs_apart(message: Message, action: Action) -> Bool {
 }
 
 // If the action runs a step after `done`, each field that it reads is intact at its source. That
-// goes for the results of other steps too, so those have run.
+// goes for the reply fields and working values of other steps too, so those have run.
 pub spec fn loses_no_input(message: Message, done: [Action], action: Action) -> Bool {
   :run(index, sources, targets) = action else return true
   step = message.steps.get(index) else return false
@@ -132,6 +143,13 @@ pub spec fn ends_with_reply(message: Message, plan: Plan) -> Bool {
   }
 }
 
+// Once the work is done, a message with working values has only zeros in scratch.
+pub spec fn wipes_scratch(message: Message, plan: Plan) -> Bool {
+  message.temps.size == 0 or every address in 0..plan.scratch_size {
+    origin(message, plan.actions, :scratch, address) is :zero
+  }
+}
+
 pub spec fn is_reply_byte(message: Message, plan: Plan, address: Int, byte: Origin) -> Bool {
   match byte {
     :result(:reply(field), index) => {
@@ -159,8 +177,7 @@ pub spec fn origin(message: Message, done: [Action], area: Area, address: Int) -
   last = done.last() else return if area is :buffer { :request(address) } else { :junk }
   before = done[..done.size - 1]
   match last {
-    :save(field, from, to)
-        if area is :scratch and to <= address < to + size_of(message, :request(field)) => {
+    :save(field, from, to) if area is :scratch and to <= address < to + size_of(message, field) => {
       // A copy goes from the lowest byte up, so it may have replaced this byte's source already.
       source = from.offset + address - to
       if from.area is :scratch and to <= source < address {
@@ -174,7 +191,7 @@ pub spec fn origin(message: Message, done: [Action], area: Area, address: Int) -
           and output_at(message, step, targets, area, address) is some(at) => {
       :result(step.outputs[at], address - targets[at].offset)
     }
-    :zero(offset, size) if area is :buffer and offset <= address < offset + size => :zero
+    :zero(place, size) if includes(place, size, area, address) => :zero
     else => origin(message, before, area, address)
   }
 }
@@ -208,4 +225,12 @@ pub spec fn includes(place: Place, size: Int, area: Area, address: Int) -> Bool 
 pub spec fn covers(message: Message, plan: Plan, field: Int, address: Int) -> Bool {
   0 <= field < min(plan.offsets.size, message.reply.size)
     and plan.offsets[field] <= address < plan.offsets[field] + message.reply[field].size
+}
+
+// At no point in a safe plan does the buffer hold a byte of a working value.
+pub proof fn no_temp_reaches_buffer(message: Message, plan: Plan, count: Int, address: Int) {
+  require is_safe(message, plan), 0 <= count <= plan.actions.size
+  claim origin(message, plan.actions[..count], :buffer, address) is not :result(:temp(_), _)
+
+  if count > 0 { no_temp_reaches_buffer(message, plan, count - 1, address) }
 }

@@ -2,14 +2,11 @@
 import random
 import ./message { Message }
 import ./parse
-import ./plan { Place, Plan }
+import ./plan { Place, Plan, in_buffer, in_scratch }
 
 pub fn message_from(buffer_size: Int, lines: Str) -> Message {
   parse.messages("buffer {buffer_size}\nmessage m\n{lines.replace(";", "\n")}")[0]
 }
-
-pub fn in_buffer(offset: Size) -> Place { Place { area: :buffer, offset } }
-pub fn in_scratch(offset: Size) -> Place { Place { area: :scratch, offset } }
 
 // Each step's result goes over the other's input, and the reply has a gap at byte 2.
 pub fn crossed() -> Message {
@@ -25,10 +22,10 @@ pub fn crossed_plan() -> Plan {
     reply_size: 7,
     scratch_size: 3,
     actions: [
-      :save(0, in_buffer(0), 0),
+      :save(:request(0), in_buffer(0), 0),
       :run(1, [in_buffer(3)], [in_buffer(0)]),
       :run(0, [in_scratch(0)], [in_buffer(3)]),
-      :zero(2, 1),
+      :zero(in_buffer(2), 1),
     ],
   }
 }
@@ -42,9 +39,33 @@ pub fn moving_plan(from: Size, to: Size) -> Plan {
     reply_size: 3,
     scratch_size: max(from, to) + 3,
     actions: [
-      :save(0, in_buffer(0), from),
-      :save(0, in_scratch(from), to),
+      :save(:request(0), in_buffer(0), from),
+      :save(:request(0), in_scratch(from), to),
       :run(0, [in_scratch(to)], [in_buffer(0)]),
+    ],
+  }
+}
+
+// One working value is derived from another, by a step that also needs some room of its own.
+pub fn ladder() -> Message {
+  message_from(2, """
+    request seed 2; temp card 2; temp session 2; temp room 1; reply mac 2
+    step first: seed -> card; step second reads_first: card -> session room
+    step seal: session -> mac
+    """)
+}
+
+// It's safe if `card` is at scratch[0..2], and the other two are in the rest of scratch.
+pub fn ladder_plan(session: Place = in_scratch(2), room: Place = in_scratch(4)) -> Plan {
+  Plan {
+    offsets: [0],
+    reply_size: 2,
+    scratch_size: 5,
+    actions: [
+      :run(0, [in_buffer(0)], [in_scratch(0)]),
+      :run(1, [in_scratch(0)], [session, room]),
+      :run(2, [session], [in_buffer(0)]),
+      :zero(in_scratch(0), 5),
     ],
   }
 }

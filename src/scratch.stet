@@ -1,5 +1,5 @@
-// Hands out scratch space. When the free bytes are scattered, it slides saved fields together, so
-// that the chip never needs more scratch than the most that's saved at one time.
+// Hands out scratch space. When the free bytes are scattered, it slides what's there together, so
+// that the chip never needs more scratch than the most that's in it at one time.
 
 pub data Slot { field: Size, offset: Size, size: Size }
 pub data Slide { field: Size, from: Size, to: Size }

@@ -1,5 +1,5 @@
-import ./plan { Action }
-import ./samples { crossed, crossed_plan, in_buffer, in_place, message_from, moving_plan }
+import ./plan { Action, in_buffer }
+import ./samples { crossed, crossed_plan, in_place, ladder, ladder_plan, message_from, moving_plan }
 
 test "a safe plan gives the two-buffer reply" { check(crossed(), crossed_plan()) }
 
@@ -33,4 +33,14 @@ test "a change to any bit of the request changes the reply" {
 test "a move may overlap itself on the way down, but not on the way up" {
   check(in_place(), moving_plan(3, each(0, 1, 2, 3, 6)))
   expect check(in_place(), moving_plan(3, each(4, 5))) fails :reply_differs
+}
+
+test "a working value that's spoiled, or that spoils its step's input, changes the reply" {
+  check(ladder(), ladder_plan())
+  expect check(ladder(), ladder_plan(room: plan.in_scratch(each(0, 2)))) fails :reply_differs
+}
+
+test "a change to the request reaches the two-buffer reply through working values" {
+  expect in_two_buffers(ladder(), ladder_plan(), [0, 1])
+    != in_two_buffers(ladder(), ladder_plan(), [0, 0])
 }

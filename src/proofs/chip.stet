@@ -45,7 +45,7 @@ proof fn one_buffer_agrees(message: Message, plan: Plan, code: Code, start: Chip
     before = in_one_buffer(message, code, start, earlier)
     match plan.actions[count - 1] {
       :save(field, from, to) => {
-        size = rules.size_of(message, :request(field))
+        size = rules.size_of(message, field)
         copy_agrees(message, code, start.buffer, done, before, field, from, to, size)
       }
       :run(index, sources, targets) => {
@@ -66,13 +66,13 @@ proof fn copy_agrees(
   request: [u8],
   done: [Action],
   chip: Chip,
-  field: Size,
+  field: FieldId,
   from: Place,
   to: Size,
   count: Int,
 ) {
   require done.last() == :save(field, from, to)
-  require 0 <= count <= rules.size_of(message, :request(field))
+  require 0 <= count <= rules.size_of(message, field)
   require to + count <= chip.scratch.size, from.offset + count <= area_of(chip, from.area).size
 
   spec earlier = done[..done.size - 1]
