@@ -35,9 +35,16 @@ pub fn search(
   var current = State { layout: Layout.new(message, holes, offsets), priority, score }
   var proposal = copy current
 
-  ideal = Score { scratch: 0, reply_size: message.shortest_reply(), bytes_saved: 0 }
+  ideal = Score {
+    scratch: message.scratch_floor(),
+    reply_size: message.shortest_reply(),
+    bytes_saved: 0,
+  }
+
   round_length = budget / (round_count * work_per_try(message))
-  first_temperature = 0.3 * F64(message.request_size() + 1) / F64(message.request.size + 1)
+  movable_bytes = message.request_size() + message.temps.sum(temp => Int(temp.size))
+  first_temperature =
+    0.3 * F64(movable_bytes + 1) / F64(message.request.size + message.temps.size + 1)
   cooling = (last_temperature / first_temperature).pow(1.0 / F64(round_length))
   for _ in 0..round_count {
     var temperature = first_temperature
@@ -63,7 +70,8 @@ pub fn search(
 }
 
 fn work_per_try(message: Message) -> Int {
-  1 + message.request.size + message.reply.size + message.steps.sum(step => 1 + step.inputs.size)
+  fields = message.request.size + message.reply.size + message.temps.size
+  1 + fields + message.steps.sum(step => 1 + step.inputs.size + step.after.size)
 }
 
 fn energy(score: Score) -> F64 {

@@ -22,7 +22,7 @@ test "it finds a hidden plan with no scratch" {
 }
 
 test "its score is that of a safe plan" (seed: u64) {
-  message = random_message(seed, 12, 6)
+  message = each(random_message(seed, 12, 6), samples.working_message(seed, 12, 20))
   solution = improve(message, 10_000) catch _ { return }
   plan = assemble.plan(message, solution.offsets, solution.order)
   audit.check(message, plan)

@@ -84,3 +84,18 @@ test "wherever its budget runs out, it doesn't say that it finished with the wro
 
   expect verdicts.size == 2
 }
+
+// It counts the messages where the first order isn't the best, and where the floor can't be met.
+test "it agrees on a fixed run of messages with working values, checks and waits" {
+  var improved = 0, above_floor = 0
+  for seed in 0..200 {
+    message = samples.working_message(u64(seed), 3, 8)
+    (best, is_finished) = search_alone(message, 10_000_000)
+    expect is_finished
+    expect model.best_sizes_of_large(message) == (best.score.scratch, best.score.reply_size)
+    improved += Int(best.score.scratch < search_alone(message, 0).0.score.scratch)
+    above_floor += Int(best.score.scratch > message.scratch_floor())
+  }
+
+  expect improved >= 40 and above_floor >= 40
+}

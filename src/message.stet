@@ -157,6 +157,16 @@ pub fn Message.reply_size(self, offsets: [Size]) -> Size {
   end
 }
 
+// No plan needs less scratch than this, since all the working values that a step reads or writes
+// are in scratch together.
+pub fn Message.scratch_floor(self) -> Int {
+  @steps.map(step => @temp_bytes(step.inputs) + @temp_bytes(step.outputs)).max() else 0
+}
+
+pub fn Message.temp_bytes(self, ids: [FieldId]) -> Int {
+  ids.sum(id => if id is :temp(temp) { Int(@temps[temp].size) } else { 0 })
+}
+
 // No layout is shorter than this, though there may be none that's this short.
 pub fn Message.shortest_reply(self) -> Int {
   var total = 0, pinned_end = 0

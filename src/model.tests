@@ -1,13 +1,13 @@
 // A slow planner that tries everything. It's written from the rules, and shares no code with the
 // real one.
 import ./message { Message }
-import ./samples { random_message }
+import ./samples { random_message, working_message }
 
 // Returns the most bytes that have to be in scratch at once.
 pub fn scratch_for(message: Message, offsets: [Int], order: [Int]) -> Int {
   var peak = 0
   for turn in 0..order.size {
-    var bytes = 0
+    var bytes = temp_bytes_during(message, order[..turn], order[turn])
     for index, field in message.request {
       is_read_from = order[turn..].any(step => message.steps[step].inputs.has(:request(index)))
       is_read_later = order[turn + 1..].any(step => message.steps[step].inputs.has(:request(index)))
@@ -21,6 +21,22 @@ pub fn scratch_for(message: Message, offsets: [Int], order: [Int]) -> Int {
   }
 
   peak
+}
+
+// A working value lives from the start of the step that writes it to the end of the last that reads
+// it, or just for that step if none does.
+fn temp_bytes_during(message: Message, done: [Int], step: Int) -> Int {
+  var bytes = 0
+  for index, temp in message.temps {
+    was_written = done.any(earlier => message.steps[earlier].outputs.has(:temp(index)))
+    reads_left = message.steps.count(each => each.inputs.has(:temp(index)))
+      - done.count(earlier => message.steps[earlier].inputs.has(:temp(index)))
+    if message.steps[step].outputs.has(:temp(index)) or (was_written and reads_left > 0) {
+      bytes += temp.size
+    }
+  }
+
+  bytes
 }
 
 fn hits(message: Message, offsets: [Int], step: Int, index: Int) -> Bool {
@@ -114,7 +130,7 @@ pub fn best_sizes_of_large(message: Message) -> (Int, Int)? {
 
 // Every order of the steps is a path through the sets of steps that have run. A turn leads from one
 // set to another, and has the request fields that are read in it or later, and just later.
-data Turn { from: Int, to: Int, step: Int, read_from: u64, read_later: u64 }
+data Turn { from: Int, to: Int, step: Int, read_from: u64, read_later: u64, temp_bytes: Int }
 
 // The turns into a set come before the turns out of it. The first set is empty, and the last full.
 fn all_turns(message: Message) -> List<Turn> {
@@ -128,7 +144,9 @@ fn all_turns(message: Message) -> List<Turn> {
       after[index] = true
       to = copy numbers.get_or_insert(after, sets.size)
       (read_from, read_later) = (still_read(message, has_run), still_read(message, after))
-      turns.push(Turn { from, to, step: index, read_from, read_later })
+      done = List.filled_by(has_run.size, step => step).filter(step => has_run[step])
+      temp_bytes = temp_bytes_during(message, done, index)
+      turns.push(Turn { from, to, step: index, read_from, read_later, temp_bytes })
       if to == sets.size { sets.push(after) }
     }
 
@@ -176,7 +194,7 @@ fn cheapest_path(message: Message, offsets: [Int], turns: [Turn]) -> Int {
   for turn in turns {
     needed = if message.steps[turn.step].reads_first { turn.read_later } else { turn.read_from }
     saved = (was_hit[turn.from] & turn.read_from) | (hit_by[turn.step] & needed)
-    var bytes = 0
+    var bytes = turn.temp_bytes
     for index, field in message.request {
       if (saved >> index) & 1 == 1 { bytes += field.size }
     }
@@ -190,5 +208,10 @@ fn cheapest_path(message: Message, offsets: [Int], turns: [Turn]) -> Int {
 
 test "the two models agree on small messages" (seed: u64) {
   message = random_message(seed, 4, 4)
+  expect best_sizes_of_large(message) == best_sizes(message)
+}
+
+test "they agree on messages with working values, checks and waits" (seed: u64) {
+  message = working_message(seed, 3, 5)
   expect best_sizes_of_large(message) == best_sizes(message)
 }

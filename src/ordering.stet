@@ -15,13 +15,21 @@ pub type OrderSearch {
   pub work_left: Int,
   all_steps: u64 = 0,
   reads_first: u64 = 0,
+  temp_writers: u64 = 0,
   reads: [u64; max_members] = [0; max_members],
   needs: [u64; max_members] = [0; max_members],
   sizes: [Int; max_members] = [0; max_members],
+  temp_bytes: [Int; max_members] = [0; max_members],  // what each step writes
+  lifetimes: List<Lifetime> = [],
+  floor: Int,
   dead_ends: DeadEnds<u64> = DeadEnds.new(state_bytes: 8),
 }
 
 pub data OutOfWork {}
+
+// All the working values that the same steps write and read, as one. So a message with few steps is
+// quick to search, however many working values it has.
+data Lifetime { writer: u64, users: u64, bytes: Int }
 
 // The request fields that have at least one reader left, and those that have at least two.
 data Demand { once: u64, twice: u64 }
@@ -29,21 +37,37 @@ data Demand { once: u64, twice: u64 }
 pub fn OrderSearch.new(message: Message, graph: Graph, budget: Int) -> OrderSearch {
   require message.steps.size <= max_members, message.request.size <= max_members
 
-  var search = OrderSearch { work_left: budget }
+  var search = OrderSearch { work_left: budget, floor: message.scratch_floor() }
   for index, field in message.request { search.sizes[index] = field.size }
   for step, node in graph.nodes {
     search.all_steps |= bit(step)
     if message.steps[step].reads_first { search.reads_first |= bit(step) }
     for field in node.reads { search.reads[step] |= bit(field) }
     for earlier in node.needs { search.needs[step] |= bit(earlier) }
+    if node.temp_bytes > 0 { search.temp_writers |= bit(step) }
+    search.temp_bytes[step] = node.temp_bytes
   }
 
+  search.lifetimes = temp_lifetimes(message, graph)
   search
+}
+
+fn temp_lifetimes(message: Message, graph: Graph) -> List<Lifetime> {
+  var users = List.filled(message.temps.size, u64(0)), sizes = Map<(u64, u64), Int>()
+  for step, node in graph.nodes {
+    for temp in node.temps { users[temp] |= bit(step) }
+  }
+
+  for index, temp in message.temps {
+    sizes.get_or_insert((bit(graph.temp_writers[index]), users[index]), 0) += temp.size
+  }
+
+  sizes.map((steps, bytes) => Lifetime { writer: steps.0, users: steps.1, bytes })
 }
 
 // If it returns true, `order` has an order that needs at most `limit` bytes of scratch.
 pub fn OrderSearch.find(edit self, limit: Int) -> Bool {
-  if limit < 0 { return false }
+  if limit < @floor { return false }
   @order.clear()
   @dead_ends.clear()
   @finish(@all_steps, 0, limit)
@@ -60,12 +84,14 @@ fn OrderSearch.finish(edit self, steps: u64, already_overwritten: u64, limit: In
   if not @dead_ends.add(left) { return false }
 
   steps_run = @order.size
-  in_scratch = @bytes_in(overwritten & demand.once)
+  @spend(@lifetimes.size)
+  in_scratch = @bytes_in(overwritten & demand.once) + @temp_bytes_held(left)
   var candidates = left
   while candidates != 0 {
     step = pop_lowest(edit candidates)
     if @needs[step] & left != 0 { continue }
-    if in_scratch + @bytes_in(@endangered(step, demand) & ~overwritten) > limit { continue }
+    arriving = @bytes_in(@endangered(step, demand) & ~overwritten) + @temp_bytes[step]
+    if in_scratch + arriving > limit { continue }
     @order.push(step)
     if @finish(left & ~bit(step), overwritten | @overwrites[step], limit) { return true }
     @order.truncate(steps_run)
@@ -74,7 +100,7 @@ fn OrderSearch.finish(edit self, steps: u64, already_overwritten: u64, limit: In
   false
 }
 
-// Runs every step that needs no new save, since waiting can't make such a step any cheaper.
+// Runs every step that takes no new scratch, since waiting can't make such a step any cheaper.
 fn OrderSearch.run_free_steps(
   edit self,
   steps: u64,
@@ -85,7 +111,7 @@ fn OrderSearch.run_free_steps(
     @spend(4 + left.count_ones())
     demand = @demand_of(left)
     before = left
-    var candidates = left
+    var candidates = left & ~@temp_writers
     while candidates != 0 {
       step = pop_lowest(edit candidates)
       if (@needs[step] & left) | (@endangered(step, demand) & ~overwritten) == 0 {
@@ -114,6 +140,15 @@ fn OrderSearch.demand_of(self, steps: u64) -> Demand {
   }
 
   demand
+}
+
+// Returns the size of the working values that have been written, and that some step left will read.
+fn OrderSearch.temp_bytes_held(self, left: u64) -> Int {
+  @lifetimes.sum(each => if each.writer & left == 0 and each.users & left != 0 {
+    each.bytes
+  } else {
+    0
+  })
 }
 
 fn OrderSearch.bytes_in(self, fields: u64) -> Int {

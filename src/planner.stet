@@ -42,12 +42,12 @@ pub fn plan_message(message: Message, effort: Effort) -> CheckedPlan {
   trial.check(message, plan)
 
   // The search only ruled out plans that beat its own score, so this plan has to meet that score.
-  floor = if is_finished { best.score.scratch } else { 0 }
+  floor = if is_finished { best.score.scratch } else { message.scratch_floor() }
   CheckedPlan { message, plan, is_least_scratch: plan.scratch_size == floor }
 }
 
-// Anneals from the first layout, which keeps the reply short. If that needs scratch, it also
-// anneals from one in the spare room.
+// Anneals from the first layout, which keeps the reply short. If that may need more scratch than
+// the least, it also anneals from one in the spare room.
 fn good_solution(
   message: Message,
   graph: Graph,
@@ -57,7 +57,7 @@ fn good_solution(
 ) -> Solution {
   budget = effort * annealing_budget(message)
   short = anneal.search(message, graph, holes, first_layout, budget)
-  if short.score.scratch == 0 { return short }
+  if short.score.scratch == message.scratch_floor() { return short }
 
   spare_layout = spare.offsets(message, graph, holes, effort * packing_budget) else return short
   if spare_layout == first_layout { return short }

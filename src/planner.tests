@@ -15,6 +15,13 @@ test "a small message gets the least scratch, and then the shortest reply" (seed
   expect expected == (Int(checked.plan.scratch_size), Int(checked.plan.reply_size))
 }
 
+test "so does one with working values, checks and waits" (seed: u64) {
+  message = samples.working_message(seed, 3, each(2, 5))
+  checked = plan_message(message, 1)
+  expect checked.is_least_scratch
+  expect model.best_sizes(message) == (Int(checked.plan.scratch_size), Int(checked.plan.reply_size))
+}
+
 test "a plan that isn't the best is never called the least possible" {
   checked = plan_message(solvable_message(each(1, 2), each(40, 64, 65)), 1)
   expect checked.is_least_scratch == (checked.plan.scratch_size == 0)

@@ -111,6 +111,42 @@ pub fn random_message(seed: u64, max_fields: Int, max_size: Int) -> Message {
   message_from(max(request_size, max_reply) + rng.below(2), lines)
 }
 
+// Makes a message with working values, checks and waits, whose reply fits with little to spare.
+pub fn working_message(seed: u64, max_fields: Int, step_count: Int) -> Message {
+  var rng = random.new(seed), lines = "", readable = List<Text>(), request_size = 0, reply_size = 0
+  for index in 0..rng.between(0, max_fields) {
+    size = rng.between(1, 3)
+    lines.add("request in{index} {size};")
+    readable.push("in{index}")
+    request_size += size
+  }
+
+  var outputs = List.filled(step_count, List<Text>())
+  for index in 0..rng.between(0, max_fields) {
+    size = rng.between(1, 3)
+    lines.add("reply out{index} {size}{if rng.chance(0.3) { " at {reply_size}" } else { "" }};")
+    outputs[rng.below(step_count)].push("out{index}")
+    reply_size += size
+  }
+
+  for index in 0..rng.between(0, step_count + 1) {
+    lines.add("temp key{index} {rng.between(1, 6)};")
+    outputs[rng.below(step_count)].push("key{index}")
+  }
+
+  for index, edit results in outputs {
+    lines.add("step s{index}{if rng.chance(0.3) { " reads_first" } else { "" }}")
+    after = rng.sample(List.filled_by(index, step => "s{step}"), min(index, rng.between(1, 2)))
+    if index > 0 and rng.chance(0.25) { lines.add(" after {after.join(" ")}") }
+    inputs = rng.sample(readable, min(readable.size, rng.below(4)))
+    rng.shuffle(edit results)
+    lines.add(": {inputs.join(" ")} -> {results.join(" ")};")
+    readable.extend(results)
+  }
+
+  message_from(max(request_size, reply_size) + rng.between(1, 2), lines)
+}
+
 // Makes a message that's known to have a plan with no scratch and no gaps, in a full buffer. It
 // chooses that plan first, and then lets each step read only fields that are still intact.
 pub fn solvable_message(seed: u64, field_count: Int) -> Message {

@@ -1,5 +1,5 @@
-// Orders the steps for a given layout, in linear time. It runs every step that can run without a
-// save, and only when none can does it make the saves for the first step left in a priority list.
+// Orders the steps for a given layout, in linear time. It runs every step that takes no new
+// scratch, and only when there's none does it make room for the first step left in a priority list.
 // Running such a step early never costs scratch, so some priority list gives the best order.
 import ./graph { Graph }
 import ./message { Message }
@@ -28,6 +28,7 @@ pub type Scheduler {
   pub readonly order: List<Size> = [],
   fields: List<FieldState>,
   steps: List<StepState>,
+  temp_uses_left: List<Int>,
   ready: List<Size> = [],
   scratch_in_use: Int = 0,
 }
@@ -36,6 +37,7 @@ pub fn Scheduler.new(message: Message) -> Scheduler {
   Scheduler {
     fields: List.filled(message.request.size, FieldState {}),
     steps: List.filled(message.steps.size, StepState {}),
+    temp_uses_left: List.filled(message.temps.size, 0),
   }
 }
 
@@ -56,6 +58,7 @@ pub fn Scheduler.run(
 
     if @steps[step].has_run { continue }
     score.bytes_saved += @save_for(message, step)
+    @scratch_in_use += graph.nodes[step].temp_bytes
     score.scratch = max(score.scratch, @scratch_in_use)
     @run_step(message, graph, step)
   }
@@ -66,6 +69,7 @@ pub fn Scheduler.run(
 fn Scheduler.start(edit self, message: Message, graph: Graph, offsets: [Size]) {
   @order.clear()
   @ready.clear()
+  @temp_uses_left.copy_from(graph.temp_uses)
   for index, edit field in @fields {
     field.readers_left = graph.reader_counts[index]
     field.is_saved = false
@@ -95,7 +99,9 @@ fn Scheduler.start(edit self, message: Message, graph: Graph, offsets: [Size]) {
       }
     }
 
-    state.waits = graph.nodes[index].needs.size + state.overwrites.size
+    // A step that writes a working value has one wait that never ends, so it's left for its turn.
+    node = graph.nodes[index]
+    state.waits = node.needs.size + state.overwrites.size + Int(node.temp_bytes > 0)
     if state.waits == 0 { @ready.push(index) }
   }
 }
@@ -124,6 +130,11 @@ fn Scheduler.run_step(edit self, message: Message, graph: Graph, step: Size) {
   @steps[step].has_run = true
   @order.push(step)
   for next in graph.nodes[step].feeds { end_wait(edit @steps, edit @ready, next) }
+  for temp in graph.nodes[step].temps {
+    @temp_uses_left[temp] -= 1
+    if @temp_uses_left[temp] == 0 { @scratch_in_use -= message.temps[temp].size }
+  }
+
   for index in graph.nodes[step].reads {
     edit field = @fields[index]
     field.readers_left -= 1

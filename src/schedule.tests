@@ -24,7 +24,7 @@ test "the priority decides which field is saved" {
 }
 
 test "its score is that of a safe plan, and no worse than the priority order's" (seed: u64) {
-  message = random_message(seed, 12, 6)
+  message = each(random_message(seed, 12, 6), samples.working_message(seed, 12, 20))
   offsets = packing.first_offsets(message, packing.holes(message), 1_000_000) catch _ { return }
   listed = List<Size>.filled_by(message.steps.size, step => step)
   (score, order) = schedule(message, offsets, listed)
