@@ -152,3 +152,165 @@ test "a step can't wait for one that's listed below it" with scenarios {
     expect run_lines(input) == refusal(2, "line 5: no step named `verify` is listed above")
   })
 }
+
+test "it verifies, derives a key and signs, and then wipes the key" with scenarios {
+  input = """
+    buffer 16
+    message generate_ac
+      request nonce 4
+      request amount 4
+      request pin_block 8
+      temp key 16
+      reply cryptogram 8 at 0
+      step verify: pin_block ->
+      step derive after verify: nonce -> key
+      step sign: key amount -> cryptogram
+    """
+  expected = """
+    message generate_ac
+      reply: 8 bytes
+        cryptogram buffer[0..8] pinned
+      scratch: 20 bytes, the least possible
+      work:
+        run  verify: pin_block buffer[8..16] ->
+        run  derive: nonce buffer[0..4] -> key scratch[0..16]
+        save amount: buffer[4..8] -> scratch[16..20]
+        run  sign: key scratch[0..16] amount scratch[16..20] -> cryptogram buffer[0..8]
+        zero scratch[0..20]
+      checked: no input is lost, and the reply matches a run with two buffers
+
+    scratch to reserve: 20 bytes
+
+    """
+  with_tool(() => {
+    expect run_command("", input) == CommandResult { stdout: expected }
+  })
+}
+
+test "it finishes with one key before it derives another" with scenarios {
+  input = """
+    buffer 12
+    message secure_read
+      request nonce 4
+      temp mac_key 8
+      temp cipher_key 24
+      reply record 8 at 4
+      reply mac 4 at 0
+      step derive_mac: nonce -> mac_key
+      step derive_cipher: nonce -> cipher_key
+      step encipher: cipher_key -> record
+      step seal: mac_key record -> mac
+    """
+  expected = """
+    message secure_read
+      reply: 12 bytes
+        mac buffer[0..4] pinned
+        record buffer[4..12] pinned
+      scratch: 24 bytes, the least possible
+      work:
+        run  derive_cipher: nonce buffer[0..4] -> cipher_key scratch[0..24]
+        run  encipher: cipher_key scratch[0..24] -> record buffer[4..12]
+        run  derive_mac: nonce buffer[0..4] -> mac_key scratch[0..8]
+        run  seal: mac_key scratch[0..8] record buffer[4..12] -> mac buffer[0..4]
+        zero scratch[0..24]
+      checked: no input is lost, and the reply matches a run with two buffers
+
+    scratch to reserve: 24 bytes
+
+    """
+  with_tool(() => {
+    expect run_command("", input) == CommandResult { stdout: expected }
+  })
+}
+
+test "reads_first doesn't let one working value go over another" with scenarios {
+  input = """
+    buffer 8
+    message ladder
+      request seed 8
+      temp card_key 8
+      temp session_key 4
+      reply mac 4 at 2
+      step first: seed -> card_key
+      step second reads_first after first: card_key -> session_key
+      step seal: session_key -> mac
+    """
+  expected = """
+    message ladder
+      reply: 6 bytes
+        mac buffer[2..6] pinned
+      scratch: 12 bytes, the least possible
+      work:
+        run  first: seed buffer[0..8] -> card_key scratch[0..8]
+        run  second: card_key scratch[0..8] -> session_key scratch[8..12]
+        run  seal: session_key scratch[8..12] -> mac buffer[2..6]
+        zero buffer[0..2]
+        zero scratch[0..12]
+      checked: no input is lost, and the reply matches a run with two buffers
+
+    scratch to reserve: 12 bytes
+
+    """
+  with_tool(() => {
+    expect run_command("", input) == CommandResult { stdout: expected }
+  })
+}
+
+test "an unread working value is room for one step, and a finished one's is reused" with scenarios {
+  input = """
+    buffer 12
+    message digest
+      request body 8
+      temp state 20
+      reply sum 4
+      step hash: body -> state sum
+    message unlock
+      request mac 4
+      request body 4
+      temp key 16
+      reply answer 4
+      step derive: -> key
+      step verify: key mac ->
+      step respond after verify: mac body -> answer
+    """
+  expected = """
+    message digest
+      reply: 12 bytes
+        sum buffer[8..12]
+      scratch: 20 bytes, the least possible
+      work:
+        run  hash: body buffer[0..8] -> state scratch[0..20] sum buffer[8..12]
+        zero buffer[0..8]
+        zero scratch[0..20]
+      checked: no input is lost, and the reply matches a run with two buffers
+
+    message unlock
+      reply: 4 bytes
+        answer buffer[0..4]
+      scratch: 16 bytes, the least possible
+      work:
+        run  derive: -> key scratch[0..16]
+        run  verify: key scratch[0..16] mac buffer[0..4] ->
+        save mac: buffer[0..4] -> scratch[0..4]
+        run  respond: mac scratch[0..4] body buffer[4..8] -> answer buffer[0..4]
+        zero scratch[0..16]
+      checked: no input is lost, and the reply matches a run with two buffers
+
+    scratch to reserve: 20 bytes
+
+    """
+  with_tool(() => {
+    expect run_command("", input) == CommandResult { stdout: expected }
+  })
+}
+
+test "a working value that's never written, or one too many, is refused" with scenarios {
+  unwritten = "request nonce 4; temp session_key 16; reply status 2; step answer: nonce -> status"
+  too_many = "temp table 1048576; temp one_more 1; step fill: -> table one_more"
+  with_tool(() => {
+    expect run_lines("buffer 8; message m; {unwritten}")
+      == refusal(2, "line 2: no step writes `session_key`")
+    expect run_lines("buffer 8; message m; {too_many}")
+      == refusal(2, "line 4: the working values add up to more than 1048576 bytes")
+  })
+}

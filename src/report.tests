@@ -3,7 +3,7 @@ import ./planner
 import ./samples { Shape, message_from, planted_message, random_message }
 
 // Each byte holds a label, such as "amount 2".
-type Chip { areas: Map<Text, List<Text>> }
+type Chip { areas: Map<Text, List<Text>>, steps_run: Set<Text> = Set() }
 
 data Span { area: Text, start: Int, end: Int }
 
@@ -41,8 +41,14 @@ fn Chip.run_step(edit self, message: Message, name: Str, operands: Str) {
   (reads, some(writes)) = operands.cut_text("->") else panic("no -> in {operands}")
   (inputs, outputs) = (read_fields(reads), read_fields(writes))
   expect inputs.size == step.inputs.size
-  if not step.reads_first {
-    for (_, span) in outputs { @write(span, labels("partial", span.end - span.start)) }
+  expect outputs.map(output => copy output.0) == step.outputs.map(id => "{message.name_of(id)}")
+  expect step.after.all(awaited => @steps_run.has(message.steps[awaited].name))
+  expect @steps_run.add(name)
+  for at, (_, span) in outputs {
+    is_temp = step.outputs[at] is :temp(_)
+    expect span.area == if is_temp { "scratch" } else { "buffer" }
+    expect span.end - span.start == message.size_of(step.outputs[at])
+    if is_temp or not step.reads_first { @write(span, labels("partial", span.end - span.start)) }
   }
 
   for at, id in step.inputs {
@@ -51,6 +57,7 @@ fn Chip.run_step(edit self, message: Message, name: Str, operands: Str) {
   }
 
   for (field, span) in outputs { @write(span, labels(field, span.end - span.start)) }
+  for (field, span) in outputs { expect @read(span) == labels(field, span.end - span.start) }
 }
 
 fn follow(message: Message, text: Str) {
@@ -68,8 +75,10 @@ fn follow(message: Message, text: Str) {
       ["reply:", size, _] => expected = List.filled(size.to_int() else panic("{line}"), "0")
       ["scratch:", size, ..] =>
         chip.areas["scratch"] = labels("junk", size.to_int() else panic("{line}"))
-      ["save" | "move", _, from, "->", to] => {
+      ["save" | "move", name, from, "->", to] => {
         chip.copy_bytes(read_span(from), read_span(to))
+        copied = chip.read(read_span(to))
+        expect copied == labels(name.trim_suffix(":"), copied.size)
         if from.starts_with("buffer") { just_saved.push(read_span(from)) }
       }
       ["run", name, ..] => {
@@ -101,6 +110,9 @@ fn follow(message: Message, text: Str) {
   expect chip.areas["buffer"][..expected.size] == expected
   expect expected.last() != "0"
   expect text.lines().count(line => line.starts_with("    run ")) == message.steps.size
+  wipe = "\n    zero scratch[0..{chip.areas["scratch"].size}]\n  checked: "
+  expect text.count("zero scratch") == Int(message.temps.size > 0)
+  expect text.contains(wipe) == (message.temps.size > 0)
   expect_saves_are_used(message, text)
 }
 
@@ -161,6 +173,23 @@ test "so do large ones, with many moves between them" {
     text = plans([planner.plan_message(message, 1)])
     follow(message, text)
     moves += text.count("    move ")
+  }
+
+  expect moves >= 20
+}
+
+test "so do plans with working values, checks and waits" (seed: u64) {
+  message = samples.working_message(seed, 8, each(3, 12))
+  follow(message, plans([planner.plan_message(message, 1)]))
+}
+
+test "so do large ones, in which many working values are moved" {
+  var moves = 0
+  for seed in 0..20 {
+    message = samples.working_message(u64(seed), 20, 80)
+    text = plans([planner.plan_message(message, 1)])
+    follow(message, text)
+    moves += text.count("    move key")
   }
 
   expect moves >= 20
