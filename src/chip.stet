@@ -33,57 +33,68 @@ pub proof fn matches_two_buffers(message: Message, plan: Plan, code: Code, start
   }
 
   one_buffer_agrees(message, plan, code, start, plan.actions.size)
+  actual = in_one_buffer(message, code, start, plan.actions).buffer
+  expected = in_two_buffers(message, plan, code, start.buffer)
+  prove every address in 0..plan.reply_size { actual[address] == expected[address] } by {
+    origin = rules.origin(message, plan.actions, :buffer, address)
+    same_reply_byte(message, plan, code, start.buffer, address, origin, actual[address])
+  }
 }
 
 // Puts each reply field in a second buffer that starts as zeros. It uses the plan's layout, but not
 // its actions.
 pub spec fn in_two_buffers(message: Message, plan: Plan, code: Code, request: [u8]) -> [u8] {
-  fields = range_list(0, message.reply.size)
-  range_list(0, plan.reply_size).map(address => {
-    if fields.find_where(each => rules.covers(message, plan, each, address)) is some(field) {
-      index = address - plan.offsets[field]
-      byte_after(message, code, request, message.steps, :reply(field), index)
-    } else {
-      0
-    }
-  })
+  range_list(0, plan.reply_size).map(address => reply_byte(message, plan, code, request, address))
 }
 
-// Returns a byte of a field, once the steps have run as listed and with nothing overwritten.
-pub spec fn byte_after(
+pub spec fn reply_byte(
+  message: Message,
+  plan: Plan,
+  code: Code,
+  request: [u8],
+  address: Int,
+) -> u8 {
+  fields = range_list(0, message.reply.size)
+  field = fields.find_where(each => rules.covers(message, plan, each, address)) else return 0
+  value_after(message, code, request, message.steps, :reply(field))[address - plan.offsets[field]]
+}
+
+// Returns a field's bytes, once the steps have run as listed and with nothing overwritten.
+pub spec fn value_after(
   message: Message,
   code: Code,
   request: [u8],
   steps: [Step],
   id: FieldId,
-  index: Int,
-) -> u8 {
+) -> [u8] {
   decreases (steps.size, 0)
+  claim result.size == rules.size_of(message, id)
 
+  size = rules.size_of(message, id)
   if id is :request(field) {
-    return request.get((message.request.get(field)?.offset else 0) + index) else 0
+    return bytes_at(request, message.request.get(field)?.offset else 0, size)
   }
 
-  last = steps.last() else return 0
+  last = steps.last() else return repeated_byte(0, size)
   earlier = steps[..steps.size - 1]
-  if not last.outputs.has(id) {
-    return byte_after(message, code, request, earlier, id, index)
-  }
-
-  code.byte(id, index, inputs_after(message, code, request, earlier, last))
+  if not last.outputs.has(id) { return value_after(message, code, request, earlier, id) }
+  inputs = values_after(message, code, request, earlier, last.inputs)
+  range_list(0, size).map(index => code.byte(id, index, inputs))
 }
 
-pub spec fn inputs_after(
+pub spec fn values_after(
   message: Message,
   code: Code,
   request: [u8],
   steps: [Step],
-  reader: Step,
+  ids: [FieldId],
 ) -> [List<u8>] {
-  decreases (steps.size, 1)
+  decreases (steps.size, ids.size)
+  claim result.size == ids.size
 
-  reader.inputs.map(input => range_list(0, rules.size_of(message, input))
-    .map(index => { byte_after(message, code, request, steps, input, index) }))
+  last = ids.last() else return []
+  values_after(message, code, request, steps, ids[..ids.size - 1])
+    + [value_after(message, code, request, steps, last)]
 }
 
 pub spec fn in_one_buffer(message: Message, code: Code, start: Chip, done: [Action]) -> Chip {

@@ -11,7 +11,7 @@ spec fn is_named(
 ) -> Bool {
   match origin {
     :request(address) => request.get(address) == byte
-    :result(id, index) => byte == byte_after(message, code, request, message.steps, id, index)
+    :result(id, index) => value_after(message, code, request, message.steps, id).get(index) == byte
     :zero => byte == 0
     :junk => true
   }
@@ -27,6 +27,32 @@ spec fn agrees(
 ) -> Bool {
   every address, byte in bytes {
     is_named(message, code, request, rules.origin(message, done, area, address), byte)
+  }
+}
+
+proof fn same_reply_byte(
+  message: Message,
+  plan: Plan,
+  code: Code,
+  request: [u8],
+  address: Int,
+  origin: rules.Origin,
+  byte: u8,
+) {
+  require rules.keeps_fields_apart(message, plan),
+    rules.is_reply_byte(message, plan, address, origin)
+  require is_named(message, code, request, origin, byte)
+  claim byte == reply_byte(message, plan, code, request, address)
+
+  if origin is :result(:reply(field), _) {
+    prove every other in 0..message.reply.size {
+      other == field or not rules.covers(message, plan, other, address)
+    }
+
+    prove range_list(0, message.reply.size)[field] == field
+    prove range_list(0, message.reply.size)
+        .find_where(each => rules.covers(message, plan, each, address))
+      == field
   }
 }
 
@@ -113,10 +139,11 @@ proof fn sees_same_inputs(
 
   spec step = message.steps[index]
   spec seen = inputs_seen(message, code, chip, step, sources, targets)
-  spec expected = inputs_after(message, code, request, message.steps, step)
+  spec expected = values_after(message, code, request, message.steps, step.inputs)
   claim seen == expected
 
   prove every at in 0..sources.size { seen[at] == expected[at] } by {
+    value_at(message, code, request, message.steps, step.inputs, at)
     prove rules.is_intact(message, done, step, targets, step.inputs[at], sources[at])
     prove seen[at].size == expected[at].size
     prove every byte in 0..seen[at].size { seen[at][byte] == expected[at][byte] } by {
@@ -133,27 +160,27 @@ proof fn results_settle(message: Message, code: Code, request: [u8], index: Size
   require index < message.steps.size
 
   spec step = message.steps[index]
-  spec inputs = inputs_after(message, code, request, message.steps, step)
+  spec inputs = values_after(message, code, request, message.steps, step.inputs)
   claim every id in step.outputs {
-    every byte in 0..rules.size_of(message, id) {
-      byte_after(message, code, request, message.steps, id, byte) == code.byte(id, byte, inputs)
+    every at, byte in value_after(message, code, request, message.steps, id) {
+      byte == code.byte(id, at, inputs)
     }
   }
 
-  first_seen = inputs_after(message, code, request, message.steps[..index], step)
+  first_seen = values_after(message, code, request, message.steps[..index], step.inputs)
   prove every at in 0..step.inputs.size { inputs[at] == first_seen[at] } by {
-    prove every byte in 0..inputs[at].size { inputs[at][byte] == first_seen[at][byte] } by {
-      stays_written(message, code, request, step.inputs[at], byte, index, message.steps.size)
-    }
+    value_at(message, code, request, message.steps, step.inputs, at)
+    value_at(message, code, request, message.steps[..index], step.inputs, at)
+    stays_written(message, code, request, step.inputs[at], index, message.steps.size)
   }
 
   prove inputs == first_seen
   prove every id in step.outputs {
-    every byte in 0..rules.size_of(message, id) {
-      byte_after(message, code, request, message.steps, id, byte) == code.byte(id, byte, inputs)
+    every at, byte in value_after(message, code, request, message.steps, id) {
+      byte == code.byte(id, at, inputs)
     }
   } by {
-    stays_written(message, code, request, id, byte, index + 1, message.steps.size)
+    stays_written(message, code, request, id, index + 1, message.steps.size)
   }
 }
 
@@ -162,16 +189,30 @@ proof fn stays_written(
   code: Code,
   request: [u8],
   id: FieldId,
-  index: Int,
   from: Int,
   to: Int,
 ) {
   require 0 <= from <= to <= message.steps.size
   require id is :request(_) or has_writer(message.steps[..from], id)
-  claim byte_after(message, code, request, message.steps[..to], id, index)
-    == byte_after(message, code, request, message.steps[..from], id, index)
+  claim value_after(message, code, request, message.steps[..to], id)
+    == value_after(message, code, request, message.steps[..from], id)
 
-  if from < to {
-    stays_written(message, code, request, id, index, from, to - 1)
+  if from < to { stays_written(message, code, request, id, from, to - 1) }
+}
+
+proof fn value_at(
+  message: Message,
+  code: Code,
+  request: [u8],
+  steps: [Step],
+  ids: [FieldId],
+  at: Int,
+) {
+  require 0 <= at < ids.size
+  claim values_after(message, code, request, steps, ids)[at]
+    == value_after(message, code, request, steps, ids[at])
+
+  if at < ids.size - 1 {
+    value_at(message, code, request, steps, ids[..ids.size - 1], at)
   }
 }
