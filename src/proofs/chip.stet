@@ -44,16 +44,7 @@ proof fn same_reply_byte(
   require is_named(message, code, request, origin, byte)
   claim byte == reply_byte(message, plan, code, request, address)
 
-  if origin is :result(:reply(field), _) {
-    prove every other in 0..message.reply.size {
-      other == field or not rules.covers(message, plan, other, address)
-    }
-
-    prove range_list(0, message.reply.size)[field] == field
-    prove range_list(0, message.reply.size)
-        .find_where(each => rules.covers(message, plan, each, address))
-      == field
-  }
+  if origin is :result(:reply(field), _) { prove range_list(0, message.reply.size)[field] == field }
 }
 
 proof fn one_buffer_agrees(message: Message, plan: Plan, code: Code, start: Chip, count: Int) {
@@ -144,7 +135,6 @@ proof fn sees_same_inputs(
 
   prove every at in 0..sources.size { seen[at] == expected[at] } by {
     value_at(message, code, request, message.steps, step.inputs, at)
-    prove rules.is_intact(message, done, step, targets, step.inputs[at], sources[at])
     prove seen[at].size == expected[at].size
     prove every byte in 0..seen[at].size { seen[at][byte] == expected[at][byte] } by {
       address = sources[at].offset + byte
@@ -174,7 +164,6 @@ proof fn results_settle(message: Message, code: Code, request: [u8], index: Size
     stays_written(message, code, request, step.inputs[at], index, message.steps.size)
   }
 
-  prove inputs == first_seen
   prove every id in step.outputs {
     every at, byte in value_after(message, code, request, message.steps, id) {
       byte == code.byte(id, at, inputs)
