@@ -132,7 +132,7 @@ test "each message's working values may add up to 1,048,576 bytes, whatever the 
 test "a generated description is read as it was written" (seed: u64) {
   var rng = random.new(seed), source = "buffer 100000\nmessage m\n", end = 0
   var request = List<RequestField>(), reply = List<ReplyField>(), steps = List<Step>()
-  var readable = List<(Text, FieldId)>()
+  var temps = List<Temp>(), readable = List<(Text, FieldId)>()
   for index in 0..rng.below(80) {
     (gap, size) = (rng.below(2) * rng.below(300), rng.between(1, 300))
     source.add("request in{index} {size}{if gap > 0 { " at {end + gap}" } else { "" }}\n")
@@ -143,8 +143,9 @@ test "a generated description is read as it was written" (seed: u64) {
 
   for index in 0..rng.below(80) {
     inputs = rng.sample(readable, rng.between(0, min(readable.size, 5)))
-    outputs = List<Size>.filled_by(rng.between(1, 3), at => reply.size + at).reversed()
-    for field in outputs.reversed() {
+    first_output = readable.size
+    for _ in 0..rng.between(0, 3) {
+      field = reply.size
       size = rng.between(1, 300)
       pin: Offset? = if rng.chance(0.5) { rng.below(100_000) } else { none }
       source.add(
@@ -154,6 +155,14 @@ test "a generated description is read as it was written" (seed: u64) {
       readable.push(("out{field}", :reply(field)))
     }
 
+    for _ in 0..rng.below(3) {
+      temp = Temp { name: "key{temps.size}", size: rng.between(1, 300) }
+      source.add("temp {temp.name} {temp.size}\n")
+      readable.push((temp.name, :temp(temps.size)))
+      temps.push(temp)
+    }
+
+    outputs = rng.sample(readable[first_output..], readable.size - first_output)
     reads_first = rng.chance(0.5)
     source.add("step s{index}{if reads_first { " reads_first" } else { "" }}")
     after = rng.sample(List<Size>.filled_by(index, step => step), min(index, rng.below(3)))
@@ -163,16 +172,19 @@ test "a generated description is read as it was written" (seed: u64) {
 
     source.add(":")
     for (name, _) in inputs { source.add(" {name}") }
-    source.add(" -> {outputs.map(field => "out{field}").join(" ")}\n")
+    source.add(" -> {outputs.map(output => copy output.0).join(" ")}\n")
     steps.push(Step {
       name: "s{index}",
       inputs: inputs.map(input => input.1),
-      outputs: outputs.map(field => FieldId.reply(field)),
+      outputs: outputs.map(output => output.1),
       reads_first,
       after,
     })
   }
 
   [read] = messages(source) else panic("expected one message")
-  expect read.request == request and read.reply == reply and read.steps == steps
+  expect read.request == request
+    and read.reply == reply
+    and read.temps == temps
+    and read.steps == steps
 }

@@ -1,3 +1,4 @@
+import random
 import ./model
 import ./packing { Problem }
 import ./plan { in_buffer }
@@ -145,4 +146,60 @@ test "a message with few fields may have more than 64 steps" {
   for index in 1..count { lines.add("step check{index}: a ->;") }
   checked = plan_message(message_from(2, lines), 1)
   expect checked.plan.scratch_size == 2 and checked.is_least_scratch == (count <= 64)
+}
+
+// Five free fields in a small buffer have the most layouts, and unlinked steps the most orders.
+fn five_step_message(seed: u64, temp_count: Int) -> Message {
+  var rng = random.new(seed), lines = ""
+  var inputs = List<Text>.filled(5, ""), outputs = List.filled_by(5, step => " out{step}")
+  for index in 0..5 {
+    lines.add("request in{index} {rng.between(2, 3)}; reply out{index} {rng.between(1, 3)};")
+    for edit names in inputs {
+      if rng.chance(0.6) { names.add(" in{index}") }
+    }
+  }
+
+  for index in 0..temp_count {
+    writer = rng.below(5)
+    lines.add("temp key{index} {rng.between(1, 2)};")
+    outputs[writer].add(" key{index}")
+    if writer < 4 and rng.below(temp_count) < 2 {
+      inputs[rng.between(writer + 1, 4)].add(" key{index}")
+    }
+  }
+
+  for step in 0..5 { lines.add("step s{step}:{inputs[step]} ->{outputs[step]};") }
+  message_from(16, lines)
+}
+
+test "five steps and five fields a side get the least possible, with any number of working values" {
+  temp_count = each(5, 65, 500)
+  for seed in 0..20 {
+    expect plan_message(five_step_message(u64(seed), temp_count), 100).is_least_scratch
+  }
+}
+
+// Every key is derived before any is used, as they're listed. Each use also writes a working value,
+// and needs 8 + 2 bytes. The first `linked` keys are all derived before any of them can be used.
+fn many_keys(count: Int, linked: Int) -> Message {
+  var lines = "", uses = ""
+  for index in 0..count {
+    wait = if index < linked { " after derive0 derive1" } else { "" }
+    lines.add("temp key{index} 8; temp room{index} 2; step derive{index}: -> key{index};")
+    uses.add("step use{index}{wait}: key{index} -> room{index};")
+  }
+
+  message_from(1, lines + uses)
+}
+
+test "keys are used one at a time where they can be, and two at a time where they must be" {
+  (linked, least) = each((0, 10), (2, 18))
+  checked = plan_message(many_keys(8, linked), 1)
+  expect checked.is_least_scratch and checked.plan.scratch_size == least
+}
+
+test "beyond 64 steps, only a plan that meets one step's need is called the least possible" {
+  checked = plan_message(many_keys(33, each(0, 2)), 100)
+  expect checked.is_least_scratch == (checked.plan.scratch_size == 10)
+  expect checked.plan.scratch_size <= 18
 }

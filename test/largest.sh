@@ -44,3 +44,30 @@ awk 'BEGIN {
 "$PROGRAM" mixed > second
 grep -q '^  checked: ' first
 cmp first second
+
+# The largest working value is in scratch together with the largest save.
+expect_scratch '2097152 bytes' <<END
+buffer 1048576
+message both
+request all 1048576
+temp table 1048576
+reply result 1048576
+step transform: all -> table result
+END
+
+# A message has as many working values as it may. One step writes them all, and another reads them.
+awk -v count=1048576 'BEGIN {
+  print "buffer 1\nmessage wide"
+  for (i = 0; i < count; i++) print "temp t" i, 1
+  printf "step fill: ->"
+  for (i = 0; i < count; i++) printf " t%d", i
+  printf "\nstep verify:"
+  for (i = 0; i < count; i++) printf " t%d", i
+  print " ->"
+}' | expect_scratch '1048576 bytes'
+
+# Each of as many is derived from the one before, by a step that's also after that one's.
+awk -v count=1048576 'BEGIN {
+  print "buffer 1\nmessage ladder\ntemp t0 1\nstep s0: -> t0"
+  for (i = 1; i < count; i++) print "temp t" i, "1\nstep s" i, "after s" i - 1 ": t" i - 1, "-> t" i
+}' | expect_scratch '2 bytes'
