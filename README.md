@@ -46,19 +46,44 @@ examples/reader.txt has two larger messages. With no file, it reads standard inp
 | `message NAME` | Starts a request and its reply. A file can have several. |
 | `request NAME SIZE [at OFFSET]` | The request's next field. Without `at`, it follows the previous one. |
 | `reply NAME SIZE [at OFFSET]` | A reply field. `at` pins it. |
+| `temp NAME SIZE` | A working value, such as a session key, which isn't part of the reply. It may be larger than the buffer. A message's working values add up to 1,048,576 bytes at most. |
 | `max_reply SIZE` | The longest that this reply may be, which is otherwise the buffer's size. To forbid gaps, give the sum of its fields. |
-| `step NAME [reads_first]: INPUT... -> OUTPUT...` | A step, which reads request or reply fields, and writes one or more reply fields. |
+| `step NAME [reads_first] [after STEP...]: INPUT... -> OUTPUT...` | A step, which reads fields and working values, and writes reply fields and working values. Either list may be empty. |
 
-Numbers are decimal or `0x` hex, and `#` starts a comment. List a field before the steps that use it, and list the steps in an order that would work with two buffers. Exactly one step writes each reply field.
+Numbers are decimal or `0x` hex, and `#` starts a comment. List a field or a working value before the steps that use it, and list the steps in an order that would work with two buffers. Exactly one step writes each reply field and each working value.
 
-A step's results are kept off its own inputs, since it may write as it reads. Mark it `reads_first` if it's done with all of its inputs before it writes anything, as a hash is.
+A step's results are kept off its own inputs, since it may write as it reads. Mark it `reads_first` if it's done with all of its inputs before it writes anything, as a hash is. That only lets its reply fields go over its inputs, and never its working values.
+
+### Working values, checks and waiting
+    buffer 16
+    message generate_ac
+      request nonce 4
+      request amount 4
+      request pin_block 8
+      temp key 16
+      reply cryptogram 8 at 0
+      step verify: pin_block ->
+      step derive after verify: nonce -> key
+      step sign: key amount -> cryptogram
+
+needs 20 bytes of scratch, for this work:
+
+    run  verify: pin_block buffer[8..16] ->
+    run  derive: nonce buffer[0..4] -> key scratch[0..16]
+    save amount: buffer[4..8] -> scratch[16..20]
+    run  sign: key scratch[0..16] amount scratch[16..20] -> cryptogram buffer[0..8]
+    zero scratch[0..20]
+
+A working value lives only in scratch, from the start of the step that writes it to the end of the last that reads it. If none reads it, it's room for that one step. A message that has any ends by zeroing its scratch. If your code stops early, as when a check fails, it has to do that itself.
+
+A step with no outputs is a check. Nothing waits for a check unless you say so. `after` names steps listed above that all have to run first, even if that costs scratch, though others may come between.
 
 ## Reading a plan
-`buffer[2..8]` is bytes 2 to 7. `save` copies a field to scratch, `run` runs a step with its inputs where the line says, and `zero` clears a gap in the reply. `move` slides a saved field down within scratch to make room. Its ranges may overlap, so copy from the lowest byte up.
+`buffer[2..8]` is bytes 2 to 7. `save` copies a field to scratch, `run` runs a step with its inputs where the line says, and `zero` clears a gap in the reply, or the scratch. `move` slides a saved field or a working value down within scratch to make room. Its ranges may overlap, so copy from the lowest byte up.
 
-The planner wants the least scratch, and then the shortest reply. "The least possible" means that no offsets and order need less scratch. "The least found" means that the search didn't finish, which is common beyond ten free fields when some scratch is needed. The plan is just as safe, and a higher `--effort` than the default of 100 may improve it. One layout that it tries puts the free fields on bytes that no step reads, or if they don't fit there, as late as `max_reply` allows. Beyond 64 request or reply fields, only a plan with no scratch is known to be the least.
+The scratch size is the most that saved fields and working values take together during any step. The planner wants the least of that, and then the shortest reply. "The least possible" means that no offsets and order need less scratch. "The least found" means that the search didn't finish, which is common beyond ten free fields when some scratch is needed. The plan is just as safe, and a higher `--effort` than the default of 100 may improve it. One layout that it tries puts the free fields on bytes that no step reads, or if they don't fit there, as late as `max_reply` allows. Beyond 64 request fields, reply fields or steps, a plan is only known to be the least if it needs no scratch, or just what one step's working values take.
 
-At the default effort, a message takes up to about a second. One with 65,536 fields takes up to three, and one with 300,000 that are mostly saved takes twenty. The checks add about a second for every 80 MB that the steps read in all. A higher effort takes longer in proportion, but the search stays under 512 MB.
+At the default effort, a message takes up to about a second. One with 65,536 fields takes up to three, and one with 300,000 that are mostly saved takes twenty. A million working values take about three seconds and up to 650 MB, but if scratch holds 100,000 while others come and go among them, that takes half a minute, and grows with the square of their number. The checks add about a second for every 80 MB that the steps read in all. A higher effort takes longer in proportion, but the search stays under 512 MB.
 
 | Exit code | Meaning |
 |-|-|
@@ -71,15 +96,16 @@ At the default effort, a message takes up to about a second. One with 65,536 fie
 
 ## What's proved, checked and tested
 **Checked on every run.** The search isn't proved. Instead, each plan is audited byte by byte, and isn't printed unless it passes. It's proved that in a plan that passes (src/rules.stet):
-- each step runs exactly once
-- each step finds every field that it reads intact, whether that's a request field, in the buffer or in scratch, or another step's result. Its own results don't go over them unless it's `reads_first`. A `save` or a `move` counts as copying a byte at a time, from the lowest up
+- each step runs exactly once, and later than every step that it's `after`
+- each step finds every field that it reads intact, whether that's a request field, in the buffer or in scratch, or another step's reply field or working value. Its own results don't go over each other, or over what it reads, except that its reply fields may go over its inputs if it's `reads_first`. A `save` or a `move` counts as copying a byte at a time, from the lowest up
+- no byte of a working value is ever in the buffer, and if the message has any, scratch ends as all zeros
 - pinned fields keep their offsets
 - in the end, the reply's fields are intact and apart, its gaps are zero, and it's no longer than `max_reply`
 - nothing is read or written outside the chip's buffer, or past the plan's scratch size
 
-It's also proved that such a plan leaves exactly the reply that a chip with two buffers would build in the same layout (src/chip.stet). That holds for any request, whatever else is in memory, and whatever the steps compute. It does assume that your code for a step writes all of its listed results and nothing else, that they depend only on its listed inputs, and that it really reads first if you marked it so. Each plan is also run both ways on four sample requests, with a hash standing in for each step.
+It's also proved that such a plan leaves exactly the reply that a chip with two buffers would build in the same layout, with separate memory for each working value (src/chip.stet). That holds for any request, whatever else is in memory, and whatever the steps compute. It does assume that your code for a step writes all of its listed results and nothing else, that they depend only on its listed inputs, and that it really reads first if you marked it so. Each plan is also run both ways on four sample requests, with a hash standing in for each step.
 
-**Proved for every file that's accepted** (src/message.stet): the request's fields are in order, apart and inside the buffer, `max_reply` is within the buffer, exactly one step writes each reply field, and it's listed before any step that reads that field.
+**Proved for every file that's accepted** (src/message.stet): the request's fields are in order, apart and inside the buffer, `max_reply` is within the buffer, the working values are within their limit, `after` names only earlier steps, exactly one step writes each reply field and working value, and it's listed before any step that reads it.
 
 **Proved of a refusal** (src/packing.stet): if the reason is that two pins overlap, that a pin goes past the reply's limit, or that the fields add up to too much, then that's so.
 
@@ -88,9 +114,11 @@ It's also proved that such a plan leaves exactly the reply that a chip with two 
 | What | How it's tested |
 |-|-|
 | The file is read as it was written | Examples, and generated descriptions |
-| The printed text says what the plan does, and each save in it is needed | A test follows the text as an engineer would, on messages of up to 40 fields a side |
+| The printed text says what the plan does, and each save in it is needed | A test follows the text as an engineer would, on messages of up to 40 fields a side, and of up to 80 steps with working values, checks and waits |
+| Scratch is handed out in the order that NOTES.md gives | Examples |
 | "Scratch to reserve" is the most that any message needs | Examples |
 | A plan is found when there is one, and "can't be fitted around the pinned ones" is true | Against a planner that tries every offset and order, on up to 4 fields a side. Larger replies, of up to 64 fields, are made so that they're known to fit |
-| "The least possible" is true | Against that same planner. On 20 to 64 fields, against an exact model, where at most 5 fields are free and the steps form at most 5 chains, and on rings of pinned fields whose answer is known. With up to 12 free fields or with independent steps, only that neither a hidden plan nor a long random search beats it |
+| "The least possible" is true | Against that same planner. On 20 to 64 fields, against an exact model, where at most 5 fields are free and the steps form at most 5 chains, and on rings of pinned fields whose answer is known. With up to 12 free fields or with independent steps, only that neither a hidden plan nor a long random search beats it. With working values, checks and waits, against an exact model on up to 8 steps and 3 fields a side, and on up to 66 steps whose answer is known |
+| Five steps and five fields a side in a 16-byte buffer get "the least possible" | Generated messages, with up to 500 working values |
 | "The least found" is no worse than putting the free fields in spare room | On up to 200 fields a side, where one stretch that no step reads holds them all. On up to 70, where the buffer is a few bytes too short to hold the reply after the request |
 | A long search stays under 512 MB | slow/memory.sh, which is run by hand. It's only proved that the number of dead ends that a search remembers has a limit |
