@@ -44,6 +44,8 @@ pub proof fn matches_two_buffers(message: Message, plan: Plan, code: Code, start
 // Puts each reply field in a second buffer that starts as zeros. It uses the plan's layout, but not
 // its actions.
 pub spec fn in_two_buffers(message: Message, plan: Plan, code: Code, request: [u8]) -> [u8] {
+  claim result.size == plan.reply_size
+
   range_list(0, plan.reply_size).map(address => reply_byte(message, plan, code, request, address))
 }
 
