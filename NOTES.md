@@ -1,7 +1,7 @@
 # Notes
 
 ## Open questions
-- **What happens when a check fails?** The ticket doesn't say, so a plan only covers a run in which every step goes ahead. Code that stops early skips the closing `zero scratch`, and has to wipe scratch itself, or a key stays there. The alternative is to print what to wipe after each check.
+- **What's wiped when a result has already gone over a secret?** The ticket doesn't say, and zeroing the whole field would break rule 2 or 8. So a wipe clears just the bytes that still hold the secret. That may take several `zero` lines, or none if it's all been overwritten. It relies on each step writing every byte of its results, even of a working value that's only room.
 
 ## Rules that must always hold
 1. No request byte is overwritten while a step still needs it, unless it was saved first.
@@ -12,17 +12,25 @@
 6. I'm told that a reply doesn't fit only when it really doesn't.
 7. A working value is never put in the buffer, and nothing of it is left in scratch when the plan ends.
 8. No step runs before one that it's `after`, and every step finds its inputs intact, working values included.
+9. Once a secret's wipe is done, no byte of it is left in the buffer or in scratch.
+10. Apart from the added `zero` lines, the plan is the one that I'd get without the `secret` marks.
 
 ## Other rules
+- A plan covers only a run in which every step goes ahead. Code that stops early has to wipe scratch and its secrets itself.
+- A secret is wiped straight after the last step to run that reads it, before any other work, or at the very start if no step reads it.
+- Secrets that are due at the same point are wiped in the order of their `request` lines, and never share a `zero` line.
+- A secret's wipe covers the buffer and then scratch, each from the lowest byte up, with one line for each unbroken stretch. In scratch, that includes whatever a `move` left behind.
+- The closing `zero` lines, for the gaps and for scratch, are printed even where they repeat a wipe.
+- What a step computes from a secret isn't itself a secret.
 - A reply may have zeroed gaps, when that takes less scratch. It starts at byte 0 and ends with its last field.
 - Only `reads_first` lets a step overwrite its inputs, and then only with reply fields.
 - Steps are ordered only by the results that they read and by `after`. Any other two may run in either order, even if one is a check, or is listed first.
 - The planner wants the least scratch at any one time, and not the fewest saves, so another plan with the same scratch may save fewer fields.
 - A field is saved whole, even if only one of its bytes is overwritten, and only ever to scratch, never to a spare part of the buffer.
 - Scratch goes first to a step's saves, and then to its working values in the order that it lists them. A working value isn't moved before it's written.
-- Only a message with working values wipes its scratch. What's left of the request isn't otherwise wiped, in scratch or in the buffer beyond the reply.
+- Only a message with working values wipes all of its scratch. Apart from its secrets, what's left of the request isn't otherwise wiped, in scratch or in the buffer beyond the reply.
 - Request fields are listed in order of offset and can't overlap. Request bytes that no step reads may be overwritten at any time.
-- A message's request fields, reply fields and working values share one set of names, made of ASCII letters, digits and `_`. Its steps have another, in which `after` and `reads_first` are names like any other.
+- A message's request fields, reply fields and working values share one set of names, made of ASCII letters, digits and `_`, in which `secret` is a name like any other. Its steps have another, in which `after` and `reads_first` are names like any other.
 - A reply field or a working value that no step writes is reported by name, at its `message` line.
 - Each message gets its own least scratch, and "scratch to reserve" is the largest of those.
 - A message of up to five steps, five fields a side and a 16-byte buffer gets "the least possible" at the default effort, however many working values it has.
