@@ -10,7 +10,7 @@ pub const max_temp_bytes = 1 << 20
 pub type Offset = Int where 0 <= it <= max_buffer
 pub type Length = Int where 1 <= it <= max_buffer
 
-pub data RequestField { name: Text, size: Length, offset: Offset }
+pub data RequestField { name: Text, size: Length, offset: Offset, is_secret: Bool }
 pub data ReplyField { name: Text, size: Length, pin: Offset? }
 
 // A working value, which isn't part of the reply and lives only in scratch.

@@ -68,6 +68,10 @@ fn Parser.read_line(edit self, text: Str, line: Int) {
     ["max_reply", size] => @current().limit_reply(length(size))
     ["request", name, size] => @current().add_request(name, length(size), none)
     ["request", name, size, "at", at] => @current().add_request(name, length(size), offset(at))
+    ["request", name, size, "secret"] =>
+      @current().add_request(name, length(size), none, is_secret: true)
+    ["request", name, size, "at", at, "secret"] =>
+      @current().add_request(name, length(size), offset(at), is_secret: true)
     ["reply", name, size] => @current().add_reply(name, length(size), none)
     ["reply", name, size, "at", at] => @current().add_reply(name, length(size), offset(at))
     ["temp", name, size] => @current().add_temp(name, length(size))
@@ -80,7 +84,8 @@ fn expected_form(keyword: Str) -> Mistake {
   form: Text = match keyword {
     "buffer" | "max_reply" => "`{keyword} SIZE`"
     "message" => "`message NAME`"
-    "request" | "reply" => "`{keyword} NAME SIZE [at OFFSET]`"
+    "request" => "`request NAME SIZE [at OFFSET] [secret]`"
+    "reply" => "`reply NAME SIZE [at OFFSET]`"
     "temp" => "`temp NAME SIZE`"
     "step" => "`step NAME [reads_first] [after STEP...]: INPUT... -> OUTPUT...`"
     else => "buffer, message, max_reply, request, reply, temp or step, but found `{keyword}`"
@@ -110,7 +115,7 @@ fn Draft.limit_reply(edit self, size: Length) {
   @max_reply = size
 }
 
-fn Draft.add_request(edit self, name: Str, size: Length, at: Offset?) {
+fn Draft.add_request(edit self, name: Str, size: Length, at: Offset?, is_secret: Bool = false) {
   check_name(name, is_taken: @fields.has(name))
   previous_end = if @request.last() is some(field) { field.end() } else { 0 }
   start = if at is some(given) { Int(given) } else { previous_end }
@@ -123,7 +128,7 @@ fn Draft.add_request(edit self, name: Str, size: Length, at: Offset?) {
   }
 
   @fields[name] = :request(@request.size)
-  @request.push(RequestField { name, size, offset: start })
+  @request.push(RequestField { name, size, offset: start, is_secret })
 }
 
 fn Draft.add_reply(edit self, name: Str, size: Length, pin: Offset?) {

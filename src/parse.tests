@@ -128,6 +128,24 @@ test "each message's working values may add up to 1,048,576 bytes, whatever the 
   expect mistake_in(full + "temp m 1") == "8: the working values add up to more than 1048576 bytes"
 }
 
+test "`secret` comes last, and only on a request line" {
+  expect mistake_in("request b 4 {each("secret at 4", "secret secret", "at 4 secret 1", "hidden")}")
+    == "5: expected `request NAME SIZE [at OFFSET] [secret]`"
+  expect mistake_in("request b secret").starts_with("5: expected a size")
+  expect mistake_in("request b 4 at secret").starts_with("5: expected an offset")
+  expect mistake_in("reply y 4 {each("secret", "at 4 secret")}")
+    == "5: expected `reply NAME SIZE [at OFFSET]`"
+  expect mistake_in("temp k 4 secret") == "5: expected `temp NAME SIZE`"
+}
+
+test "a field may be named `secret`, whether or not it is one" {
+  mark = each("", " secret")
+  [read] = messages(header + "request secret 4{mark}\nstep secret: secret -> x")
+    else panic("expected one message")
+  expect read.request[1]
+    == RequestField { name: "secret", size: 4, offset: 4, is_secret: mark != "" }
+}
+
 // The proofs start from a Message, so they can't see a size, a pin or an input that's misread.
 test "a generated description is read as it was written" (seed: u64) {
   var rng = random.new(seed), source = "buffer 100000\nmessage m\n", end = 0
@@ -135,8 +153,10 @@ test "a generated description is read as it was written" (seed: u64) {
   var temps = List<Temp>(), readable = List<(Text, FieldId)>()
   for index in 0..rng.below(80) {
     (gap, size) = (rng.below(2) * rng.below(300), rng.between(1, 300))
-    source.add("request in{index} {size}{if gap > 0 { " at {end + gap}" } else { "" }}\n")
-    request.push(RequestField { name: "in{index}", size, offset: end + gap })
+    is_secret = rng.chance(0.3)
+    source.add("request in{index} {size}{if gap > 0 { " at {end + gap}" } else { "" }}")
+    source.add(if is_secret { " secret\n" } else { "\n" })
+    request.push(RequestField { name: "in{index}", size, offset: end + gap, is_secret })
     readable.push(("in{index}", :request(index)))
     end += gap + size
   }
