@@ -19,7 +19,7 @@
 - A plan covers only a run in which every step goes ahead. Code that stops early has to wipe scratch and its secrets itself.
 - A secret is wiped straight after the last step to run that reads it, before any other work, or at the very start if no step reads it.
 - Secrets that are due at the same point are wiped in the order of their `request` lines, and never share a `zero` line.
-- A secret's wipe covers the buffer and then scratch, each from the lowest byte up, with one line for each unbroken stretch. In scratch, that includes whatever a `move` left behind.
+- A secret's wipe covers the buffer and then scratch, each from the lowest byte up, with one line for each unbroken stretch. If it was moved, only its last place in scratch is wiped, since the others have been overwritten.
 - The closing `zero` lines, for the gaps and for scratch, are printed even where they repeat a wipe.
 - What a step computes from a secret isn't itself a secret.
 - A reply may have zeroed gaps, when that takes less scratch. It starts at byte 0 and ends with its last field.

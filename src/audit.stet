@@ -174,7 +174,7 @@ fn Memory.perform(edit self, message: Message, plan: Plan, at: Size) {
     :zero(place, size) => {
       end = place.offset + size
       if place.area is :buffer {
-        if end > plan.reply_size { fail Flaw.out_of_bounds }
+        if end > @buffer.size { fail Flaw.out_of_bounds }
         @buffer[place.offset..end].fill(:zero)
       } else {
         if end > plan.scratch_size { fail Flaw.out_of_bounds }

@@ -67,6 +67,12 @@ test "nothing is read, saved or cleared outside the buffer or the scratch space"
   expect check_actions(wrong[each(0..5)]) fails :out_of_bounds
 }
 
+test "the request may be cleared beyond the end of the reply" {
+  message = message_from(4, "request a 4; reply x 1; step s: -> x")
+  actions: List<Action> = [:run(0, [], [in_buffer(0)]), :zero(in_buffer(1), 3)]
+  check(message, Plan { offsets: [0], reply_size: 1, scratch_size: 0, actions })
+}
+
 test "a step can't read a result that has been cleared" {
   message = message_from(2, "reply x 1; reply y 1; step s: -> x; step t: x -> y")
   actions: List<Action> = [

@@ -13,7 +13,7 @@ pub type Action =
   | save(field: FieldId, from: Place, to: Size)
   // Runs a step, with one source for each of its inputs and one target for each of its outputs.
   | run(step: Size, sources: List<Place>, targets: List<Place>)
-  // Clears a gap in the reply, or the scratch space.
+  // Clears what's left of a secret, a gap in the reply, or the scratch space.
   | zero(place: Place, size: Size)
 
 // The reply starts at the beginning of the buffer, and `offsets` has one item for each field of it.

@@ -10,6 +10,7 @@ import ./plan { Plan }
 import ./rules
 import ./spare
 import ./trial
+import ./wipe
 
 // The searches count their work and don't watch the clock, so a file always gives the same plan.
 const packing_budget = 200_000
@@ -37,7 +38,7 @@ pub fn plan_message(message: Message, effort: Effort) -> CheckedPlan {
   graph = Graph.new(message)
   good = good_solution(message, graph, holes, offsets, effort)
   (best, is_finished) = exhaust.search(message, graph, holes, good, effort * exhaustive_budget)
-  plan = assemble.plan(message, best.offsets, best.order)
+  plan = wipe.with_wipes(message, assemble.plan(message, best.offsets, best.order))
   audit.check(message, plan)
   trial.check(message, plan)
 

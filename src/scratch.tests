@@ -32,6 +32,11 @@ test "every field keeps its bytes, and whatever adds up fits" (changes: List<Cha
         }
 
         memory[offset..offset + size].fill(field)
+
+        // No stray copy is left of a field that slid.
+        for slot in scratch.slots {
+          expect memory.count(owner => owner == slot.field) == slot.size
+        }
       }
       :free(pick) if scratch.used > 0 => {
         scratch.free(scratch.slots[Int(pick) % scratch.slots.size].offset)

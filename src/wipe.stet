@@ -1,0 +1,76 @@
+// Adds the wipes of a message's secrets to a plan. The plan is finished first, so that marking a
+// field can't change anything else in it.
+import ./message { Message }
+import ./plan { Action, Plan, in_buffer, in_scratch }
+
+// Where the request's bytes are, as the plan goes on.
+type Traces {
+  is_overwritten: List<Bool>,  // for each byte of the buffer
+  copies: List<Size?>,         // each request field's offset in scratch, once it's saved
+}
+
+pub fn with_wipes(message: Message, take plan: Plan) -> Plan {
+  if not message.has_secrets() { return plan }
+
+  due = secrets_due(message, plan.actions)
+  var traces = Traces.new(message, plan), actions = List<Action>()
+  for secret in due[0] { actions.append(traces.wipe(message, secret)) }
+  for at, action in plan.actions {
+    actions.push(action)
+    traces.follow(message, action)
+    for secret in due[at + 1] { actions.append(traces.wipe(message, secret)) }
+  }
+
+  Plan { ..plan, actions }
+}
+
+// Item n lists the secrets that are finished once n actions are done, in the request's order.
+pub fn secrets_due(message: Message, actions: [Action]) -> List<List<Size>> {
+  var needed_until = List<Size>.filled(message.request.size, 0)
+  for at, action in actions {
+    :run(step, _, _) = action else continue
+    for input in message.steps[step].inputs {
+      if input is :request(field) { needed_until[field] = at + 1 }
+    }
+  }
+
+  var due = List.filled(actions.size + 1, List<Size>())
+  for index, field in message.request {
+    if field.is_secret { due[needed_until[index]].push(index) }
+  }
+
+  due
+}
+
+fn Traces.new(message: Message, plan: Plan) -> Traces {
+  Traces {
+    is_overwritten: List.filled(max(message.request_size(), plan.reply_size), false),
+    copies: List.filled(message.request.size, none),
+  }
+}
+
+fn Traces.follow(edit self, message: Message, action: Action) {
+  match action {
+    // Only the latest copy counts, since whatever a move makes room for covers the one before.
+    :save(id, _, to) => if id is :request(field) { @copies[field] = to }
+    :run(step, _, targets) => for at, target in targets {
+      size = message.size_of(message.steps[step].outputs[at])
+      if target.area is :buffer { @is_overwritten[target.offset..][..size].fill(true) }
+    }
+    :zero(_, _) => {}
+  }
+}
+
+// This leaves out the bytes that a reply field has gone over, since zeroing those would spoil it.
+fn Traces.wipe(self, message: Message, secret: Size) -> List<Action> {
+  field = message.request[secret]
+  var actions = List<Action>(), start: Size = field.offset
+  for end in field.offset..=field.end() {
+    if end < field.end() and not @is_overwritten[end] { continue }
+    if start < end { actions.push(:zero(in_buffer(start), end - start)) }
+    start = end + 1
+  }
+
+  if @copies[secret] is some(offset) { actions.push(:zero(in_scratch(offset), field.size)) }
+  actions
+}
