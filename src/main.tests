@@ -314,3 +314,180 @@ test "a working value that's never written, or one too many, is refused" with sc
       == refusal(2, "line 4: the working values add up to more than 1048576 bytes")
   })
 }
+
+test "a secret is wiped as soon as it's been checked" with scenarios {
+  input = """
+    buffer 16
+    message generate_ac
+      request nonce 4
+      request amount 4
+      request pin_block 8 secret
+      temp key 16
+      reply cryptogram 8 at 0
+      step verify: pin_block ->
+      step derive after verify: nonce -> key
+      step sign: key amount -> cryptogram
+    """
+  expected = """
+    message generate_ac
+      reply: 8 bytes
+        cryptogram buffer[0..8] pinned
+      scratch: 20 bytes, the least possible
+      work:
+        run  verify: pin_block buffer[8..16] ->
+        zero buffer[8..16]
+        run  derive: nonce buffer[0..4] -> key scratch[0..16]
+        save amount: buffer[4..8] -> scratch[16..20]
+        run  sign: key scratch[0..16] amount scratch[16..20] -> cryptogram buffer[0..8]
+        zero scratch[0..20]
+      checked: no input is lost, and the reply matches a run with two buffers
+
+    scratch to reserve: 20 bytes
+
+    """
+  with_tool(() => {
+    expect run_command("", input) == CommandResult { stdout: expected }
+  })
+}
+
+test "a secret waits for its last reader to run, not the last listed" with scenarios {
+  input = """
+    buffer 12
+    message offset
+      request account 4
+      request pin 4 at 8 secret
+      reply token 4 at 0
+      reply status 2 at 4
+      step issue: pin -> token
+      step verify: account pin -> status
+    """
+  expected = """
+    message offset
+      reply: 6 bytes
+        token buffer[0..4] pinned
+        status buffer[4..6] pinned
+      scratch: 0 bytes, the least possible
+      work:
+        run  verify: account buffer[0..4] pin buffer[8..12] -> status buffer[4..6]
+        run  issue: pin buffer[8..12] -> token buffer[0..4]
+        zero buffer[8..12]
+      checked: no input is lost, and the reply matches a run with two buffers
+
+    scratch to reserve: 0 bytes
+
+    """
+  with_tool(() => {
+    expect run_command("", input) == CommandResult { stdout: expected }
+  })
+}
+
+test "a secret that no step reads is wiped before any other work" with scenarios {
+  input = """
+    buffer 12
+    message balance
+      request account 4
+      request track 8 secret
+      reply amount 4 at 0
+      step lookup: account -> amount
+    """
+  expected = """
+    message balance
+      reply: 4 bytes
+        amount buffer[0..4] pinned
+      scratch: 4 bytes, the least possible
+      work:
+        zero buffer[4..12]
+        save account: buffer[0..4] -> scratch[0..4]
+        run  lookup: account scratch[0..4] -> amount buffer[0..4]
+      checked: no input is lost, and the reply matches a run with two buffers
+
+    scratch to reserve: 4 bytes
+
+    """
+  with_tool(() => {
+    expect run_command("", input) == CommandResult { stdout: expected }
+  })
+}
+
+test "secrets that are due together are wiped apart, in the request's order" with scenarios {
+  input = """
+    buffer 8
+    message change_pin
+      request old_pin 4 secret
+      request new_pin 4 secret
+      reply tag 1 at 0
+      reply status 2 at 6
+      step store: new_pin old_pin ->
+      step finish after store: -> tag status
+    """
+  expected = """
+    message change_pin
+      reply: 8 bytes
+        tag buffer[0..1] pinned
+        status buffer[6..8] pinned
+      scratch: 0 bytes, the least possible
+      work:
+        run  store: new_pin buffer[4..8] old_pin buffer[0..4] ->
+        zero buffer[0..4]
+        zero buffer[4..8]
+        run  finish: -> tag buffer[0..1] status buffer[6..8]
+        zero buffer[1..6]
+      checked: no input is lost, and the reply matches a run with two buffers
+
+    scratch to reserve: 0 bytes
+
+    """
+  with_tool(() => {
+    expect run_command("", input) == CommandResult { stdout: expected }
+  })
+}
+
+test "only the mark makes a secret, and only in its own message" with scenarios {
+  input = """
+    buffer 8
+    message marked
+      request secret 4 at 4 secret
+      reply status 2
+      step secret: secret -> status
+    message plain
+      request secret 4 at 4
+      reply status 2
+      step secret: secret -> status
+    """
+  expected = """
+    message marked
+      reply: 2 bytes
+        status buffer[0..2]
+      scratch: 0 bytes, the least possible
+      work:
+        run  secret: secret buffer[4..8] -> status buffer[0..2]
+        zero buffer[4..8]
+      checked: no input is lost, and the reply matches a run with two buffers
+
+    message plain
+      reply: 2 bytes
+        status buffer[0..2]
+      scratch: 0 bytes, the least possible
+      work:
+        run  secret: secret buffer[4..8] -> status buffer[0..2]
+      checked: no input is lost, and the reply matches a run with two buffers
+
+    scratch to reserve: 0 bytes
+
+    """
+  with_tool(() => {
+    expect run_command("", input) == CommandResult { stdout: expected }
+  })
+}
+
+test "`secret` is refused on a reply or temp line, and before `at`" with scenarios {
+  start = "buffer 8; message m; request pin 4 secret"
+  with_tool(() => {
+    expect run_lines("{start}; reply token 4 secret; step issue: pin -> token")
+      == refusal(2, "line 4: expected `reply NAME SIZE [at OFFSET]`")
+    expect run_lines("{start}; temp key 4 secret; step derive: pin -> key")
+      == refusal(2, "line 4: expected `temp NAME SIZE`")
+    expect run_lines("{start} at 4; step verify: pin ->")
+      == refusal(2, "line 3: expected `request NAME SIZE [at OFFSET] [secret]`")
+  })
+}

@@ -60,8 +60,8 @@ fn Chip.run_step(edit self, message: Message, name: Str, operands: Str) {
   for (field, span) in outputs { expect @read(span) == labels(field, span.end - span.start) }
 }
 
-fn follow(message: Message, text: Str) {
-  var chip = Chip { areas: Map() }, expected = List<Text>(), placed = 0, just_saved = List<Span>()
+fn Chip.holding_request(message: Message) -> Chip {
+  var chip = Chip { areas: Map() }
   chip.areas["buffer"] = labels("junk", message.buffer_size)
   for field in message.request {
     chip.write(
@@ -70,11 +70,39 @@ fn follow(message: Message, text: Str) {
     )
   }
 
+  chip
+}
+
+// Returns a line for each stretch of memory that holds a secret which no step has yet to read.
+fn Chip.wipes_due(self, message: Message) -> List<Text> {
+  var lines = List<Text>()
+  waiting = message.steps.filter(step => not @steps_run.has(step.name))
+  for index, field in message.request {
+    if not field.is_secret or waiting.any(step => step.inputs.has(:request(index))) { continue }
+    for area in ["buffer", "scratch"] {
+      var start = 0
+      for stretch in @areas[area].chunks_by(byte => byte.starts_with("{field.name} ")) {
+        end = start + stretch.size
+        if stretch[0].starts_with("{field.name} ") { lines.push("    zero {area}[{start}..{end}]") }
+        start = end
+      }
+    }
+  }
+
+  lines
+}
+
+// Returns the text without the lines that wipe secrets.
+fn follow(message: Message, text: Str) -> Text {
+  var chip = Chip.holding_request(message), rest = "", wipes = List<Text>()
+  var expected = List<Text>(), placed = 0, just_saved = List<Span>()
   for line in text.lines() {
+    if wipes.is_empty() { rest.add("{line}\n") } else { expect line == wipes.remove(0) }
     match line.words().list() {
       ["reply:", size, _] => expected = List.filled(size.to_int() else panic("{line}"), "0")
       ["scratch:", size, ..] =>
         chip.areas["scratch"] = labels("junk", size.to_int() else panic("{line}"))
+      ["work:"] => wipes = chip.wipes_due(message)
       ["save" | "move", name, from, "->", to] => {
         chip.copy_bytes(read_span(from), read_span(to))
         copied = chip.read(read_span(to))
@@ -87,6 +115,7 @@ fn follow(message: Message, text: Str) {
         chip.run_step(message, name.trim_suffix(":"), line.cut(':').1 else panic("{line}"))
         for at, span in just_saved { expect chip.read(span) != before[at] }
         just_saved.clear()
+        wipes = chip.wipes_due(message)
       }
       ["zero", word] => {
         span = read_span(word)
@@ -111,9 +140,11 @@ fn follow(message: Message, text: Str) {
   expect expected.last() != "0"
   expect text.lines().count(line => line.starts_with("    run ")) == message.steps.size
   wipe = "\n    zero scratch[0..{chip.areas["scratch"].size}]\n  checked: "
-  expect text.count("zero scratch") == Int(message.temps.size > 0)
-  expect text.contains(wipe) == (message.temps.size > 0)
+  expect rest.count("zero scratch") == Int(message.temps.size > 0)
+  expect rest.contains(wipe) == (message.temps.size > 0)
+  expect chip.wipes_due(message).is_empty()
   expect_saves_are_used(message, text)
+  rest
 }
 
 // A field is saved just once, and only if it's read after it would have been overwritten.
@@ -141,7 +172,7 @@ fn expect_saves_are_used(message: Message, text: Str) {
 test "the printed plan builds the reply within the printed sizes" (seed: u64) {
   message = random_message(seed, 8, 6)
   checked = planner.plan_message(message, 1) catch Problem(_) { return }
-  follow(message, plans([checked]))
+  _ = follow(message, plans([checked]))
 }
 
 test "so does one that moves a field within scratch" {
@@ -152,7 +183,7 @@ test "so does one that moves a field within scratch" {
     """)
   text = plans([planner.plan_message(message, 1)])
   expect text.contains("move b: scratch[2..4] -> scratch[0..2]")
-  follow(message, text)
+  _ = follow(message, text)
 }
 
 test "so does one whose move overlaps itself" {
@@ -163,7 +194,7 @@ test "so does one whose move overlaps itself" {
     """)
   text = plans([planner.plan_message(message, 1)])
   expect text.contains("move b: scratch[1..4] -> scratch[0..3]")
-  follow(message, text)
+  _ = follow(message, text)
 }
 
 test "so do large ones, with many moves between them" {
@@ -171,7 +202,7 @@ test "so do large ones, with many moves between them" {
   for seed in 0..20 {
     message = planted_message(u64(seed), Shape { fields: 40, free: 2, lanes: 2, saved: 40 }).message
     text = plans([planner.plan_message(message, 1)])
-    follow(message, text)
+    _ = follow(message, text)
     moves += text.count("    move ")
   }
 
@@ -180,7 +211,7 @@ test "so do large ones, with many moves between them" {
 
 test "so do plans with working values, checks and waits" (seed: u64) {
   message = samples.working_message(seed, 8, each(3, 12))
-  follow(message, plans([planner.plan_message(message, 1)]))
+  _ = follow(message, plans([planner.plan_message(message, 1)]))
 }
 
 test "so do large ones, in which many working values are moved" {
@@ -188,8 +219,35 @@ test "so do large ones, in which many working values are moved" {
   for seed in 0..20 {
     message = samples.working_message(u64(seed), 20, 80)
     text = plans([planner.plan_message(message, 1)])
-    follow(message, text)
+    _ = follow(message, text)
     moves += text.count("    move key")
+  }
+
+  expect moves >= 20
+}
+
+// Marks some of the message's fields, and returns the plan that it then gets.
+fn follow_with_secrets(seed: u64, plain: Message) -> Text {
+  marked = samples.with_secrets(seed, plain)
+  text = plans([planner.plan_message(marked, 1)])
+  expect follow(marked, text) == plans([planner.plan_message(plain, 1)])
+  text
+}
+
+test "secrets are wiped when they're due, and nothing else in the plan changes" (seed: u64) {
+  _ = follow_with_secrets(seed, samples.working_message(seed, 8, each(3, 12)))
+  _ = follow_with_secrets(seed, random_message(seed, 8, 6)) catch Problem(_) { return }
+}
+
+test "so they are in large plans, in which many secrets are moved" {
+  var moves = 0
+  for seed in u64(0)..20 {
+    crowded = planted_message(seed, Shape { fields: 40, free: 2, lanes: 2, saved: 40 }).message
+    for plain in [crowded, samples.working_message(seed, 20, 80)] {
+      text = follow_with_secrets(seed, plain)
+      secrets = samples.with_secrets(seed, plain).request.filter(field => field.is_secret)
+      moves += secrets.sum(field => text.count("    move {field.name}:"))
+    }
   }
 
   expect moves >= 20

@@ -1,6 +1,6 @@
 // Messages and plans that several modules' tests share.
 import random
-import ./message { Message }
+import ./message { Message, RequestField }
 import ./parse
 import ./plan { Place, Plan, in_buffer, in_scratch }
 
@@ -145,6 +145,15 @@ pub fn working_message(seed: u64, max_fields: Int, step_count: Int) -> Message {
   }
 
   message_from(max(request_size, reply_size) + rng.between(1, 2), lines)
+}
+
+// Marks about half of the request's fields as secret.
+pub fn with_secrets(seed: u64, plain: Message) -> Message {
+  var rng = random.new(seed)
+  request = plain.request.map(field => RequestField { ..field, is_secret: rng.chance(0.5) })
+  Message(
+    plain.name, plain.buffer_size, plain.max_reply, request, plain.reply, plain.temps, plain.steps,
+  )
 }
 
 // Makes a message that's known to have a plan with no scratch and no gaps, in a full buffer. It
