@@ -1,8 +1,11 @@
 // Follows a plan byte by byte, and tracks whose byte is at each address instead of its value. So a
 // plan that passes is safe for every request, whatever the steps compute.
-import ./message { FieldId, Message, Step }
+import ./message { FieldId, Message, RequestField, Step }
 import ./plan { Action, Area, Place, Plan }
 import ./rules
+import ./wipe
+
+part audit_secrets
 
 pub table Flaw  | description: Str {
   pin_moved     | "a pinned field has moved"
@@ -13,6 +16,7 @@ pub table Flaw  | description: Str {
   too_early     | "a step runs before one that it's after"
   outputs_clash | "two of a step's outputs overlap"
   temp_exposed  | "a working value is put in the buffer, or the scratch space isn't wiped"
+  secret_left   | "a secret isn't wiped as soon as it's been used"
   reply_damaged | "a reply field is overwritten, or a gap isn't cleared"
   reply_differs | "the reply differs from the two-buffer reply"
 }
@@ -69,6 +73,8 @@ pub fn check(message: Message, plan: Plan) {
   if not message.temps.is_empty() and memory.scratch.any(content => content is not :zero) {
     fail Flaw.temp_exposed
   }
+
+  if message.has_secrets() { check_wipes(message, plan) }
 }
 
 fn check_layout(message: Message, plan: Plan) {
@@ -143,6 +149,12 @@ fn Memory.perform(edit self, message: Message, plan: Plan, at: Size) {
   claim if succeeds { rules.keeps_outputs_apart(message, plan.actions[at]) }
   claim if succeeds {
     rules.loses_no_input(message, plan.actions[..at], plan.actions[at])
+  }
+
+  claim if succeeds and plan.actions[at] is :save(field, _, to) {
+    every address in to..to + rules.size_of(message, field) {
+      @scratch.get(address) == :byte_of(field, address - to)
+    }
   }
 
   match plan.actions[at] {

@@ -128,3 +128,38 @@ test "scratch has to be wiped whole, once the working values are finished" {
   (actions, expected) = with_actions[each(0..5)]
   expect check(ladder(), Plan { ..ladder_plan(), actions }) fails flaw and flaw == expected
 }
+
+test "a secret has to be wiped whole after its last reader, before any other work" {
+  message = message_from(3, "request pin 2 secret; request b 1; step s: pin ->; step t: b ->")
+  plan = Plan { offsets: [], reply_size: 0, scratch_size: 1, actions: [] }
+  verify: Action = :run(0, [in_buffer(0)], [])
+  other: Action = :run(1, [in_buffer(2)], [])
+  clear: Action = :zero(in_buffer(0), 2)
+  check(message, Plan { ..plan, actions: [verify, clear, other] })
+  check(message, Plan { ..plan, actions: [other, verify, clear] })
+  expect check(message, Plan { ..plan, actions: [clear, verify, other] }) fails :input_lost
+  wrong: List<List<Action>> = [
+    [other, verify],
+    [verify, other, clear],
+    [verify, :save(:request(1), in_buffer(2), 0), clear, other],
+    [verify, :zero(in_buffer(0), 1), other],
+    [verify, :zero(in_buffer(1), 1), other],
+  ]
+  expect check(message, Plan { ..plan, actions: wrong[each(0..5)] }) fails :secret_left
+}
+
+test "a secret that no step reads has to be wiped first" {
+  message = message_from(1, "request pin 1 secret; step s: ->")
+  actions: List<Action> = [:zero(in_buffer(0), 1), :run(0, [], [])]
+  plan = Plan { offsets: [], reply_size: 0, scratch_size: 0, actions }
+  check(message, plan)
+  expect check(message, Plan { ..plan, actions: actions.reversed() }) fails :secret_left
+}
+
+test "a secret's copy in scratch has to be wiped, and so has what a move leaves behind" {
+  message = message_from(3, "request a 3 secret; reply x 3; step s: a -> x")
+  plan = moving_plan(2, 0)
+  check(message, Plan { ..plan, actions: plan.actions + [:zero(in_scratch(0), 5)] })
+  partial: Action = :zero(in_scratch(each(0, 2)), 3)
+  expect check(message, Plan { ..plan, actions: plan.actions + [partial] }) fails :secret_left
+}

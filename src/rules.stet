@@ -1,5 +1,5 @@
 // What makes a plan safe, stated for the prover. None of this is built into the program.
-import ./message { FieldId, Message, Step }
+import ./message { FieldId, Message, RequestField, Step }
 import ./plan { Action, Area, Place, Plan }
 
 pub spec fn is_safe(message: Message, plan: Plan) -> Bool {
@@ -9,6 +9,7 @@ pub spec fn is_safe(message: Message, plan: Plan) -> Bool {
     and runs_each_step_once(message, plan)
     and ends_with_reply(message, plan)
     and wipes_scratch(message, plan)
+    and wipes_secrets(message, plan)
     and every at, action in plan.actions {
       stays_inside(message, plan, action)
         and waits_its_turn(message, plan.actions[..at], action)
@@ -148,6 +149,43 @@ pub spec fn wipes_scratch(message: Message, plan: Plan) -> Bool {
   message.temps.size == 0 or every address in 0..plan.scratch_size {
     origin(message, plan.actions, :scratch, address) is :zero
   }
+}
+
+// Whenever the plan saves, moves or runs anything, and when it ends, no byte is left of a secret
+// that no step has yet to read.
+pub spec fn wipes_secrets(message: Message, plan: Plan) -> Bool {
+  every count in 0..=plan.actions.size {
+    plan.actions.get(count) is some(:zero(_, _)) or has_no_spent_secret(message, plan, count)
+  }
+}
+
+pub spec fn has_no_spent_secret(message: Message, plan: Plan, count: Int) -> Bool {
+  0 <= count <= plan.actions.size and every index, field in message.request {
+    if field.is_secret and is_spent(message, plan.actions, count, index) {
+      is_gone(message, plan.actions[..count], field)
+    }
+  }
+}
+
+// After the first `count` actions, no step reads the request field.
+pub spec fn is_spent(message: Message, actions: [Action], count: Int, field: Size) -> Bool {
+  every at, action in actions { at < count or not reads(message, action, field) }
+}
+
+pub spec fn reads(message: Message, action: Action, field: Size) -> Bool {
+  :run(index, _, _) = action else return false
+  message.steps.get(index) is some(step) and step.inputs.has(:request(field))
+}
+
+pub spec fn is_gone(message: Message, done: [Action], field: RequestField) -> Bool {
+  every address: Int {
+    not is_part_of(origin(message, done, :buffer, address), field)
+      and not is_part_of(origin(message, done, :scratch, address), field)
+  }
+}
+
+pub spec fn is_part_of(byte: Origin, field: RequestField) -> Bool {
+  byte is :request(address) and field.offset <= address < field.offset + field.size
 }
 
 pub spec fn is_reply_byte(message: Message, plan: Plan, address: Int, byte: Origin) -> Bool {

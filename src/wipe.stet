@@ -2,6 +2,7 @@
 // field can't change anything else in it.
 import ./message { Message }
 import ./plan { Action, Plan, in_buffer, in_scratch }
+import ./rules
 
 // Where the request's bytes are, as the plan goes on.
 type Traces {
@@ -26,6 +27,15 @@ pub fn with_wipes(message: Message, take plan: Plan) -> Plan {
 
 // Item n lists the secrets that are finished once n actions are done, in the request's order.
 pub fn secrets_due(message: Message, actions: [Action]) -> List<List<Size>> {
+  claim result.size == actions.size + 1
+  claim every index, field in message.request {
+    every count in 0..=actions.size {
+      if field.is_secret and rules.is_spent(message, actions, count, index) {
+        any done in 0..=count { result[done].has(index) }
+      }
+    }
+  }
+
   var needed_until = List<Size>.filled(message.request.size, 0)
   for at, action in actions {
     :run(step, _, _) = action else continue
