@@ -5,7 +5,7 @@ import ./plan { Action, Area, Place, Plan }
 import ./rules
 import ./wipe
 
-part audit_secrets
+part audit_secrets, proofs/audit_secrets
 
 pub table Flaw  | description: Str {
   pin_moved     | "a pinned field has moved"

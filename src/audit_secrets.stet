@@ -10,32 +10,75 @@ fn check_wipes(message: Message, plan: Plan) {
   var memory = Memory.holding_request(message, plan), checked: Size = 0
   var copies = List.filled(message.request.size, List<Size>())
   for at, action in plan.actions {
+    invariant memory.follows(message, plan, plan.actions[..at])
+    invariant lists_copies(message, plan.actions[..at], copies)
+    invariant checked <= at and are_gone(message, plan.actions[..at], due[..checked])
+    invariant every count in 0..at {
+      plan.actions[count] is :zero(_, _) or rules.has_no_spent_secret(message, plan, count)
+    }
+
     if action is not :zero(_, _) {
-      memory.check_gone(message, copies, due[checked..=at])
+      memory.check_gone(message, plan, at, copies, due[checked..=at])
       checked = at + 1
     }
 
     memory.perform(message, plan, at)
     if action is :save(:request(field), _, to) { copies[field].push(to) }
+    proof all_stay_gone(message, plan.actions[..at + 1], due[..checked])
   }
 
-  memory.check_gone(message, copies, due[checked..])
+  memory.check_gone(message, plan, plan.actions.size, copies, due[checked..])
 }
 
 // `copies` has every offset that each request field has had in scratch.
-fn Memory.check_gone(self, message: Message, copies: [List<Size>], due: [List<Size>]) {
-  for secrets in due {
-    for secret in secrets {
+fn Memory.check_gone(
+  self,
+  message: Message,
+  plan: Plan,
+  count: Size,
+  copies: [List<Size>],
+  due: [List<Size>],
+) {
+  proved require count <= plan.actions.size and @follows(message, plan, plan.actions[..count])
+  proved require lists_copies(message, plan.actions[..count], copies)
+  claim if succeeds { are_gone(message, plan.actions[..count], due) }
+
+  spec done = plan.actions[..count]
+  for at, secrets in due {
+    invariant are_gone(message, done, due[..at])
+
+    for position, secret in secrets {
+      invariant every each in secrets[..position] {
+        each < message.request.size and rules.is_gone(message, done, message.request[each])
+      }
+
       field = message.request[secret]
-      check_wiped(message, @buffer, field.offset, field)
-      for offset in copies[secret] { check_wiped(message, @scratch, offset, field) }
+      check_wiped(message, @buffer, [field.offset], field)
+      check_wiped(message, @scratch, copies[secret], field)
+      prove every address: Int {
+        not rules.is_part_of(rules.origin(message, done, :buffer, address), field)
+      } by {
+        request_stays_put(message, done, address)
+      }
     }
   }
 }
 
-fn check_wiped(message: Message, cells: [Content], offset: Size, secret: RequestField) {
-  for address in offset..offset + secret.size {
-    if may_be_part_of(message, cells[address], secret) { fail Flaw.secret_left }
+fn check_wiped(message: Message, cells: [Content], offsets: [Size], secret: RequestField) {
+  claim if succeeds {
+    every offset in offsets {
+      every address in offset..offset + secret.size {
+        address < cells.size
+          and cells[address] is not :junk
+          and not rules.is_part_of(meaning(message, cells[address]), secret)
+      }
+    }
+  }
+
+  for offset in offsets {
+    for address in offset..offset + secret.size {
+      if may_be_part_of(message, cells[address], secret) { fail Flaw.secret_left }
+    }
   }
 }
 

@@ -11,6 +11,11 @@ type Traces {
 }
 
 pub fn with_wipes(message: Message, take plan: Plan) -> Plan {
+  claim result == Plan { ..old plan, actions: result.actions }
+  claim result.actions.filter(action => action is not :zero(_, _))
+    == (old plan).actions.filter(action => action is not :zero(_, _))
+  claim if not message.has_secrets() { result == old plan }
+
   if not message.has_secrets() { return plan }
 
   due = secrets_due(message, plan.actions)
@@ -38,18 +43,33 @@ pub fn secrets_due(message: Message, actions: [Action]) -> List<List<Size>> {
 
   var needed_until = List<Size>.filled(message.request.size, 0)
   for at, action in actions {
+    invariant end_with_reads(message, actions, needed_until)
+
     :run(step, _, _) = action else continue
     for input in message.steps[step].inputs {
+      invariant end_with_reads(message, actions, needed_until)
+
       if input is :request(field) { needed_until[field] = at + 1 }
     }
   }
 
   var due = List.filled(actions.size + 1, List<Size>())
   for index, field in message.request {
+    invariant due.size == actions.size + 1 and every earlier in 0..index {
+      if message.request[earlier].is_secret { due[needed_until[earlier]].has(earlier) }
+    }
+
     if field.is_secret { due[needed_until[index]].push(index) }
   }
 
   due
+}
+
+// Each request field's count of actions is 0, or ends with one that reads it.
+spec fn end_with_reads(message: Message, actions: [Action], counts: [Size]) -> Bool {
+  counts.size == message.request.size and every field, count in counts {
+    count == 0 or (count <= actions.size and rules.reads(message, actions[count - 1], field))
+  }
 }
 
 fn Traces.new(message: Message, plan: Plan) -> Traces {
@@ -73,6 +93,8 @@ fn Traces.follow(edit self, message: Message, action: Action) {
 
 // This leaves out the bytes that a reply field has gone over, since zeroing those would spoil it.
 fn Traces.wipe(self, message: Message, secret: Size) -> List<Action> {
+  claim every action in result { action is :zero(_, _) }
+
   field = message.request[secret]
   var actions = List<Action>(), start: Size = field.offset
   for end in field.offset..=field.end() {
