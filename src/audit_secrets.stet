@@ -44,9 +44,7 @@ fn Memory.check_gone(
   claim if succeeds { are_gone(message, plan.actions[..count], due) }
 
   spec done = plan.actions[..count]
-  for at, secrets in due {
-    invariant are_gone(message, done, due[..at])
-
+  for secrets in due {
     for position, secret in secrets {
       invariant every each in secrets[..position] {
         each < message.request.size and rules.is_gone(message, done, message.request[each])

@@ -47,8 +47,6 @@ pub fn secrets_due(message: Message, actions: [Action]) -> List<List<Size>> {
 
     :run(step, _, _) = action else continue
     for input in message.steps[step].inputs {
-      invariant end_with_reads(message, actions, needed_until)
-
       if input is :request(field) { needed_until[field] = at + 1 }
     }
   }
