@@ -71,3 +71,28 @@ awk -v count=1048576 'BEGIN {
   print "buffer 1\nmessage ladder\ntemp t0 1\nstep s0: -> t0"
   for (i = 1; i < count; i++) print "temp t" i, "1\nstep s" i, "after s" i - 1 ": t" i - 1, "-> t" i
 }' | expect_scratch '2 bytes'
+
+# Checks how many `zero` lines the last plan has.
+expect_zeros() {
+  count=$(grep -c '^    zero ' plan)
+  [ "$count" = "$1" ] || { echo "expected $1 zero lines, but got $count"; exit 1; }
+}
+
+# Every byte of the largest buffer is a secret of its own, and a check reads each of the first half.
+awk -v count=1048576 'BEGIN {
+  print "buffer", count "\nmessage secrets"
+  for (i = 0; i < count; i++) print "request in" i, "1 secret"
+  for (i = 0; i < count / 2; i++) print "step s" i ": in" i, "->"
+}' | expect_scratch '0 bytes'
+expect_zeros 1048576
+
+# One secret fills the largest buffer and is saved, and reply fields cut it into 32,768 stretches.
+# Each stretch is wiped, and so is the copy. All but the last are also gaps in the reply.
+awk -v count=32768 'BEGIN {
+  print "buffer 1048576\nmessage comb\nrequest all 1048576 secret"
+  for (i = 0; i < count; i++) print "reply out" i, "16 at", 32 * i
+  printf "step spread: all ->"
+  for (i = 0; i < count; i++) printf " out%d", i
+  print ""
+}' | expect_scratch '1048576 bytes'
+expect_zeros 65536
