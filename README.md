@@ -44,7 +44,7 @@ examples/reader.txt has two larger messages. With no file, it reads standard inp
 |-|-|
 | `buffer SIZE` | The chip's buffer, of up to 1,048,576 bytes. This comes first. |
 | `message NAME` | Starts a request and its reply. A file can have several. |
-| `request NAME SIZE [at OFFSET]` | The request's next field. Without `at`, it follows the previous one. |
+| `request NAME SIZE [at OFFSET] [secret]` | The request's next field. Without `at`, it follows the previous one. `secret` has it wiped as soon as it's been used. |
 | `reply NAME SIZE [at OFFSET]` | A reply field. `at` pins it. |
 | `temp NAME SIZE` | A working value, such as a session key, which isn't part of the reply. It may be larger than the buffer. A message's working values add up to 1,048,576 bytes at most. |
 | `max_reply SIZE` | The longest that this reply may be, which is otherwise the buffer's size. To forbid gaps, give the sum of its fields. |
@@ -59,7 +59,7 @@ A step's results are kept off its own inputs, since it may write as it reads. Ma
     message generate_ac
       request nonce 4
       request amount 4
-      request pin_block 8
+      request pin_block 8 secret
       temp key 16
       reply cryptogram 8 at 0
       step verify: pin_block ->
@@ -69,21 +69,27 @@ A step's results are kept off its own inputs, since it may write as it reads. Ma
 needs 20 bytes of scratch, for this work:
 
     run  verify: pin_block buffer[8..16] ->
+    zero buffer[8..16]
     run  derive: nonce buffer[0..4] -> key scratch[0..16]
     save amount: buffer[4..8] -> scratch[16..20]
     run  sign: key scratch[0..16] amount scratch[16..20] -> cryptogram buffer[0..8]
     zero scratch[0..20]
 
-A working value lives only in scratch, from the start of the step that writes it to the end of the last that reads it. If none reads it, it's room for that one step. A message that has any ends by zeroing its scratch. If your code stops early, as when a check fails, it has to do that itself.
+A working value lives only in scratch, from the start of the step that writes it to the end of the last that reads it. If none reads it, it's room for that one step. A message that has any ends by zeroing its scratch.
 
 A step with no outputs is a check. Nothing waits for a check unless you say so. `after` names steps listed above that all have to run first, even if that costs scratch, though others may come between.
 
+### Secrets
+A `secret` request field, such as `pin_block` above, is wiped straight after the last step to run that reads it, or at the very start if none does. If it was saved, its copy in scratch is wiped next. Bytes of it that a reply field has already gone over are left alone, so its wipe may take several `zero` lines, or none. Marking a field only adds `zero` lines to the plan, and doesn't make its readers run any sooner.
+
+A plan covers only a run in which every step goes ahead. If your code stops early, as when a check fails, it has to wipe scratch and its secrets itself.
+
 ## Reading a plan
-`buffer[2..8]` is bytes 2 to 7. `save` copies a field to scratch, `run` runs a step with its inputs where the line says, and `zero` clears a gap in the reply, or the scratch. `move` slides a saved field or a working value down within scratch to make room. Its ranges may overlap, so copy from the lowest byte up.
+`buffer[2..8]` is bytes 2 to 7. `save` copies a field to scratch, `run` runs a step with its inputs where the line says, and `zero` clears a secret, a gap in the reply, or the scratch. `move` slides a saved field or a working value down within scratch to make room. Its ranges may overlap, so copy from the lowest byte up.
 
 The scratch size is the most that saved fields and working values take together during any step. The planner wants the least of that, and then the shortest reply. "The least possible" means that no offsets and order need less scratch. "The least found" means that the search didn't finish, which is common beyond ten free fields when some scratch is needed. The plan is just as safe, and a higher `--effort` than the default of 100 may improve it. One layout that it tries puts the free fields on bytes that no step reads, or if they don't fit there, as late as `max_reply` allows. Beyond 64 request fields, reply fields or steps, a plan is only known to be the least if it needs no scratch, or just what one step's working values take.
 
-At the default effort, a message takes up to about a second. One with 65,536 fields takes up to three, and one with 300,000 that are mostly saved takes twenty. A million working values take about three seconds and up to 650 MB, but if scratch holds 100,000 while others come and go among them, that takes half a minute, and grows with the square of their number. The checks add about a second for every 80 MB that the steps read in all. A higher effort takes longer in proportion, but the search stays under 512 MB.
+At the default effort, a message takes up to about a second. One with 65,536 fields takes up to three, and one with 300,000 that are mostly saved takes twenty. A million secrets add under a second. A million working values take about three seconds and up to 650 MB, but if scratch holds 100,000 while others come and go among them, that takes half a minute, and grows with the square of their number. The checks add about a second for every 80 MB that the steps read in all. A higher effort takes longer in proportion, but the search stays under 512 MB.
 
 | Exit code | Meaning |
 |-|-|
@@ -99,6 +105,7 @@ At the default effort, a message takes up to about a second. One with 65,536 fie
 - each step runs exactly once, and later than every step that it's `after`
 - each step finds every field that it reads intact, whether that's a request field, in the buffer or in scratch, or another step's reply field or working value. Its own results don't go over each other, or over what it reads, except that its reply fields may go over its inputs if it's `reads_first`. A `save` or a `move` counts as copying a byte at a time, from the lowest up
 - no byte of a working value is ever in the buffer, and if the message has any, scratch ends as all zeros
+- once a secret's last reader has run, or from the start if it has none, only `zero` lines come before every byte of it is gone from the buffer and from scratch. That doesn't cover what a step computes from it
 - pinned fields keep their offsets
 - in the end, the reply's fields are intact and apart, its gaps are zero, and it's no longer than `max_reply`
 - nothing is read or written outside the chip's buffer, or past the plan's scratch size
@@ -106,6 +113,8 @@ At the default effort, a message takes up to about a second. One with 65,536 fie
 It's also proved that such a plan leaves exactly the reply that a chip with two buffers would build in the same layout, with separate memory for each working value (src/chip.stet). That holds for any request, whatever else is in memory, and whatever the steps compute. It does assume that your code for a step writes all of its listed results and nothing else, that they depend only on its listed inputs, and that it really reads first if you marked it so. Each plan is also run both ways on four sample requests, with a hash standing in for each step.
 
 **Proved for every file that's accepted** (src/message.stet): the request's fields are in order, apart and inside the buffer, `max_reply` is within the buffer, the working values are within their limit, `after` names only earlier steps, exactly one step writes each reply field and working value, and it's listed before any step that reads it.
+
+**Proved of adding the wipes** (src/wipe.stet): it changes no offset or size, and no `save`, `move` or `run` or their order, and it changes nothing if there are no secrets. That the search before it ignores the marks is only tested.
 
 **Proved of a refusal** (src/packing.stet): if the reason is that two pins overlap, that a pin goes past the reply's limit, or that the fields add up to too much, then that's so.
 
@@ -115,6 +124,7 @@ It's also proved that such a plan leaves exactly the reply that a chip with two 
 |-|-|
 | The file is read as it was written | Examples, and generated descriptions |
 | The printed text says what the plan does, and each save in it is needed | A test follows the text as an engineer would, on messages of up to 40 fields a side, and of up to 80 steps with working values, checks and waits |
+| A wipe covers just the bytes that hold its secret, in the order that NOTES.md gives, and the rest of the plan is the same as without the marks | That test again, on the same kinds of message with about half of the request marked |
 | Scratch is handed out in the order that NOTES.md gives | Examples |
 | "Scratch to reserve" is the most that any message needs | Examples |
 | A plan is found when there is one, and "can't be fitted around the pinned ones" is true | Against a planner that tries every offset and order, on up to 4 fields a side. Larger replies, of up to 64 fields, are made so that they're known to fit |
