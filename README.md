@@ -101,24 +101,37 @@ At the default effort, a message takes up to about a second. One with 65,536 fie
 | 5 | A plan failed its checks, which is a bug in replyplan. |
 
 ## What's proved, checked and tested
-**Checked on every run.** The search isn't proved. Instead, each plan is audited byte by byte, and isn't printed unless it passes. It's proved that in a plan that passes (src/rules.stet):
+**Checked on every run.** The search isn't proved. Instead, each plan is audited byte by byte, and isn't printed unless it passes. It's proved that in a plan that passes (src/rules.stet and src/chip.stet):
 - each step runs exactly once, and later than every step that it's `after`
-- each step finds every field that it reads intact, whether that's a request field, in the buffer or in scratch, or another step's reply field or working value. Its own results don't go over each other, or over what it reads, except that its reply fields may go over its inputs if it's `reads_first`. A `save` or a `move` counts as copying a byte at a time, from the lowest up
-- no byte of a working value is ever in the buffer, and if the message has any, scratch ends as all zeros
-- once a secret's last reader has run, or from the start if it has none, only `zero` lines come before every byte of it is gone from the buffer and from scratch. That doesn't cover what a step computes from it
+- each step finds all of its inputs intact
+- a step's results don't go over each other or over its inputs, except that a `reads_first` step's reply fields may go over its inputs
+- the reply is exactly what a chip with two buffers would build in the same layout, for any request and whatever the steps compute
+- the reply's fields don't overlap, its gaps are zero, and it's no longer than `max_reply`
 - pinned fields keep their offsets
-- in the end, the reply's fields are intact and apart, its gaps are zero, and it's no longer than `max_reply`
 - nothing is read or written outside the chip's buffer, or past the plan's scratch size
+- a working value is never in the buffer, and if the message has any, scratch ends as all zeros
+- a secret is gone from the buffer and from scratch straight after its last reader, before any other `save`, `move` or `run`. One that no step reads is gone before the first of those
 
-It's also proved that such a plan leaves exactly the reply that a chip with two buffers would build in the same layout, with separate memory for each working value (src/chip.stet). That holds for any request, whatever else is in memory, and whatever the steps compute. It does assume that your code for a step writes all of its listed results and nothing else, that they depend only on its listed inputs, and that it really reads first if you marked it so. Each plan is also run both ways on four sample requests, with a hash standing in for each step.
+Each plan is also tried against a run with two buffers on four sample requests, with a hash standing in for each step.
 
-**Proved for every file that's accepted** (src/message.stet): the request's fields are in order, apart and inside the buffer, `max_reply` is within the buffer, the working values are within their limit, `after` names only earlier steps, exactly one step writes each reply field and working value, and it's listed before any step that reads it.
+**What those proofs assume of your code:**
+- It follows the plan to the end, and copies each `save` and `move` from the lowest byte up.
+- Each step writes every byte of its listed results, and nothing else. That includes a working value that's only room. A byte that it skips may still hold part of a secret, even in the reply.
+- A step's results depend only on its listed inputs, and it really reads first if you marked it so.
 
-**Proved of adding the wipes** (src/wipe.stet): it changes no offset or size, and no `save`, `move` or `run` or their order, and it changes nothing if there are no secrets. That the search before it ignores the marks is only tested.
+They don't follow what a step copies or computes from a secret or a working value. That counts as a new value.
 
-**Proved of a refusal** (src/packing.stet): if the reason is that two pins overlap, that a pin goes past the reply's limit, or that the fields add up to too much, then that's so.
+**Proved for every file that's accepted** (src/message.stet):
+- the request's fields are in order, don't overlap and are inside the buffer
+- `max_reply` and the working values are within their limits
+- `after` names only earlier steps
+- each reply field and working value is written by exactly one step, which is listed before any that reads it
 
-**Only tested.** The proofs start from the message as it was read, and stop at the plan or the reason before it's put into words. None of them says that a plan is found, or that its saves are needed.
+**Proved of adding the wipes** (src/wipe.stet): it changes nothing in the plan but its `zero` lines, and nothing at all if there are no secrets. It's only tested that the closing `zero` lines stay as they were, and that the search ignores the marks.
+
+**Proved of a refusal** (src/packing.stet): if it says that two pins overlap, that a pin goes past the reply's limit, or that the fields add up to too much, then that's true.
+
+**Only tested.** The proofs don't cover reading the file, or putting a plan or a refusal into words. Nor do they say that a plan is found, that its saves are needed, or that its scratch is the least.
 
 | What | How it's tested |
 |-|-|
@@ -127,7 +140,7 @@ It's also proved that such a plan leaves exactly the reply that a chip with two 
 | A wipe covers just the bytes that hold its secret, in the order that NOTES.md gives, and the rest of the plan is the same as without the marks | That test again, on the same kinds of message with about half of the request marked |
 | Scratch is handed out in the order that NOTES.md gives | Examples |
 | "Scratch to reserve" is the most that any message needs | Examples |
-| A plan is found when there is one, and "can't be fitted around the pinned ones" is true | Against a planner that tries every offset and order, on up to 4 fields a side. Larger replies, of up to 64 fields, are made so that they're known to fit |
+| A plan is found when there is one, unless it gives up with exit code 4, and "can't be fitted around the pinned ones" is true | Against a planner that tries every offset and order, on up to 4 fields a side. Larger replies, of up to 64 fields, are made so that they're known to fit |
 | "The least possible" is true | Against that same planner. On 20 to 64 fields, against an exact model, where at most 5 fields are free and the steps form at most 5 chains, and on rings of pinned fields whose answer is known. With up to 12 free fields or with independent steps, only that neither a hidden plan nor a long random search beats it. With working values, checks and waits, against an exact model on up to 8 steps and 3 fields a side, and on up to 66 steps whose answer is known |
 | Five steps and five fields a side in a 16-byte buffer get "the least possible" | Generated messages, with up to 500 working values |
 | "The least found" is no worse than putting the free fields in spare room | On up to 200 fields a side, where one stretch that no step reads holds them all. On up to 70, where the buffer is a few bytes too short to hold the reply after the request |
