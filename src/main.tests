@@ -491,3 +491,66 @@ test "`secret` is refused on a reply or temp line, and before `at`" with scenari
       == refusal(2, "line 3: expected `request NAME SIZE [at OFFSET] [secret]`")
   })
 }
+
+test "steps run as they're listed when no other order takes less scratch" with scenarios {
+  input = """
+    buffer 8
+    message purchase
+      request pin 8
+      reply ok 1 at 0
+      step verify: pin -> ok
+      step pay: ->
+    """
+  expected = """
+    message purchase
+      reply: 1 byte
+        ok buffer[0..1] pinned
+      scratch: 8 bytes, the least possible
+      work:
+        save pin: buffer[0..8] -> scratch[0..8]
+        run  verify: pin scratch[0..8] -> ok buffer[0..1]
+        run  pay: ->
+      checked: no input is lost, and the reply matches a run with two buffers
+
+    scratch to reserve: 8 bytes
+
+    """
+  with_tool(() => {
+    expect run_command("", input) == CommandResult { stdout: expected }
+  })
+}
+
+test "only the steps that save scratch by it run out of turn" with scenarios {
+  input = """
+    buffer 20
+    message purchase
+      request pin 8
+      request track 12
+      reply ok 8 at 0
+      reply token 4 at 8
+      step verify: pin -> ok
+      step pay: ->
+      step issue: -> token
+      step log: track ->
+    """
+  expected = """
+    message purchase
+      reply: 12 bytes
+        ok buffer[0..8] pinned
+        token buffer[8..12] pinned
+      scratch: 8 bytes, the least possible
+      work:
+        save pin: buffer[0..8] -> scratch[0..8]
+        run  verify: pin scratch[0..8] -> ok buffer[0..8]
+        run  pay: ->
+        run  log: track buffer[8..20] ->
+        run  issue: -> token buffer[8..12]
+      checked: no input is lost, and the reply matches a run with two buffers
+
+    scratch to reserve: 8 bytes
+
+    """
+  with_tool(() => {
+    expect run_command("", input) == CommandResult { stdout: expected }
+  })
+}
