@@ -203,3 +203,37 @@ test "beyond 64 steps, only a plan that meets one step's need is called the leas
   expect checked.is_least_scratch == (checked.plan.scratch_size == 10)
   expect checked.plan.scratch_size <= 18
 }
+
+fn expect_no_needless_reordering(message: Message) {
+  plan = plan_message(message, 1).plan
+  offsets = plan.offsets.map(offset => Int(offset))
+  order =
+    plan.actions.filter_map(action => if action is :run(step, _, _) { Int(step) } else { none })
+  if order.is_sorted() { return }
+
+  expect model.scratch_for(message, offsets, order.sorted()) > plan.scratch_size
+  for turn in 1..order.size {
+    if order.size > 64 or order[turn - 1] < order[turn] { continue }
+    var swapped = copy order
+    swapped.swap(turn - 1, turn)
+    expect model.scratch_for(message, offsets, swapped) > plan.scratch_size
+  }
+}
+
+test "steps run out of turn only where that saves scratch" (seed: u64) {
+  message = each(random_message(seed, 8, 6), samples.working_message(seed, 6, 12))
+  expect_no_needless_reordering(message) catch Problem(_) { return }
+}
+
+test "that holds for many steps or fields, where the search doesn't finish" {
+  (max_fields, step_count) = each((20, 30), (20, 64), (20, 65), (200, 12))
+  for seed in u64(0)..8 {
+    expect_no_needless_reordering(samples.working_message(seed, max_fields, step_count))
+  }
+}
+
+test "any number of steps run as listed when that takes no more scratch" {
+  var lines = "request pin 8; reply ok 1 at 0; step verify: pin -> ok;"
+  for index in 1..each(64, 65, 200) { lines.add("step pay{index}: ->;") }
+  expect_no_needless_reordering(message_from(8, lines))
+}
