@@ -14,6 +14,7 @@
 8. No step runs before one that it's `after`, and every step finds its inputs intact, working values included.
 9. Once a secret's wipe is done, no byte of it is left in the buffer or in scratch.
 10. Apart from the added `zero` lines, the plan is the one that I'd get without the `secret` marks.
+11. Steps run as I listed them, unless that takes more scratch.
 
 ## Other rules
 - A plan covers only a run in which every step goes ahead. Code that stops early has to wipe scratch and its secrets itself.
@@ -24,7 +25,9 @@
 - What a step computes from a secret isn't itself a secret.
 - A reply may have zeroed gaps, when that takes less scratch. It starts at byte 0 and ends with its last field.
 - Only `reads_first` lets a step overwrite its inputs, and then only with reply fields.
-- Steps are ordered only by the results that they read and by `after`. Any other two may run in either order, even if one is a check, or is listed first.
+- If the listed order needs no more scratch with the printed offsets, the steps run as listed, even if that saves more fields. The offsets aren't chosen to suit that order.
+- Otherwise, in a message of up to 64 steps, two steps that run one straight after the other are out of listed order only if swapping them would raise the message's scratch.
+- Less scratch wins over the listed order, so a step is only sure to wait for the results that it reads and the steps that it's `after`, even if a check is listed above it.
 - The planner wants the least scratch at any one time, and not the fewest saves, so another plan with the same scratch may save fewer fields.
 - A field is saved whole, even if only one of its bytes is overwritten, and only ever to scratch, never to a spare part of the buffer.
 - Scratch goes first to a step's saves, and then to its working values in the order that it lists them. A working value isn't moved before it's written.

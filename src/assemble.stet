@@ -45,6 +45,11 @@ pub fn plan(message: Message, offsets: [Size], order: [Size]) -> Plan {
   Plan { offsets, reply_size: message.reply_size(offsets), scratch_size, actions }
 }
 
+// Returns the `scratch_size` of that plan, without making it.
+pub fn scratch_needed(message: Message, offsets: [Size], order: [Size]) -> Size {
+  scratch_arrivals(message, offsets, order, first_values(message, offsets, order)).1
+}
+
 fn first_values(message: Message, offsets: [Size], order: [Size]) -> List<Value> {
   var values = List<Value>()
   for index, field in message.request {

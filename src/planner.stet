@@ -4,6 +4,7 @@ import ./assemble
 import ./audit
 import ./exhaust
 import ./graph { Graph }
+import ./listed
 import ./message { Message }
 import ./packing { Hole }
 import ./plan { Plan }
@@ -38,7 +39,8 @@ pub fn plan_message(message: Message, effort: Effort) -> CheckedPlan {
   graph = Graph.new(message)
   good = good_solution(message, graph, holes, offsets, effort)
   (best, is_finished) = exhaust.search(message, graph, holes, good, effort * exhaustive_budget)
-  plan = wipe.with_wipes(message, assemble.plan(message, best.offsets, best.order))
+  (order, _) = listed.restore_order(message, graph, best.offsets, best.order, best.score.scratch)
+  plan = wipe.with_wipes(message, assemble.plan(message, best.offsets, order))
   audit.check(message, plan)
   trial.check(message, plan)
 

@@ -204,11 +204,14 @@ test "beyond 64 steps, only a plan that meets one step's need is called the leas
   expect checked.plan.scratch_size <= 18
 }
 
+fn order_of(plan: Plan) -> List<Int> {
+  plan.actions.filter_map(action => if action is :run(step, _, _) { Int(step) } else { none })
+}
+
 fn expect_no_needless_reordering(message: Message) {
   plan = plan_message(message, 1).plan
   offsets = plan.offsets.map(offset => Int(offset))
-  order =
-    plan.actions.filter_map(action => if action is :run(step, _, _) { Int(step) } else { none })
+  order = order_of(plan)
   if order.is_sorted() { return }
 
   expect model.scratch_for(message, offsets, order.sorted()) > plan.scratch_size
@@ -235,5 +238,5 @@ test "that holds for many steps or fields, where the search doesn't finish" {
 test "any number of steps run as listed when that takes no more scratch" {
   var lines = "request pin 8; reply ok 1 at 0; step verify: pin -> ok;"
   for index in 1..each(64, 65, 200) { lines.add("step pay{index}: ->;") }
-  expect_no_needless_reordering(message_from(8, lines))
+  expect order_of(plan_message(message_from(8, lines), 1).plan).is_sorted()
 }

@@ -1,0 +1,27 @@
+import ./model
+import ./packing
+import ./samples { message_from, random_message, working_message }
+import ./schedule { Scheduler }
+
+test "it reports the new order's scratch, which is never more" (seed: u64) {
+  message = each(random_message(seed, 12, 6), working_message(seed, 12, 20))
+  offsets = packing.first_offsets(message, packing.holes(message), 1_000_000) catch _ { return }
+  graph = Graph.new(message)
+  var scheduler = Scheduler.new(message)
+  score = scheduler.run(message, graph, offsets, List.filled_by(message.steps.size, step => step))
+  (order, scratch) = restore_order(message, graph, offsets, scheduler.order, score.scratch)
+  expect scratch <= score.scratch
+  expect scratch
+    == model.scratch_for(message, offsets.map(offset => Int(offset)), order.map(step => Int(step)))
+}
+
+// Running `late` first holds both keys at once. The listed order would save all of `track`.
+test "a swap may lower the scratch, and the one that would raise it is skipped" {
+  message = message_from(9, """
+    request track 9; reply x 1 at 0; temp a 4; temp b 4
+    step early: -> a; step finish: a ->; step late: -> b; step use: b ->
+    step answer: -> x; step log: track ->
+    """)
+  expect restore_order(message, Graph.new(message), [0], [2, 0, 1, 3, 5, 4], 8)
+    == ([0, 1, 2, 3, 5, 4], 4)
+}
