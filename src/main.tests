@@ -554,3 +554,121 @@ test "only the steps that save scratch by it run out of turn" with scenarios {
     expect run_command("", input) == CommandResult { stdout: expected }
   })
 }
+
+test "what a secret's move leaves behind is zeroed at once" with scenarios {
+  input = """
+    buffer 9
+    message verify_pin
+      request pin 8 at 1 secret
+      temp tries 4
+      temp room 8
+      reply ok 2 at 0
+      step start: -> tries
+      step count after start: tries -> ok
+      step verify after count: pin -> room
+      step commit after verify: ->
+    """
+  expected = """
+    message verify_pin
+      reply: 2 bytes
+        ok buffer[0..2] pinned
+      scratch: 16 bytes, the least possible
+      work:
+        run  start: -> tries scratch[0..4]
+        save pin: buffer[1..9] -> scratch[4..12]
+        run  count: tries scratch[0..4] -> ok buffer[0..2]
+        move pin: scratch[4..12] -> scratch[0..8]
+        zero scratch[8..12]
+        run  verify: pin scratch[0..8] -> room scratch[8..16]
+        zero buffer[2..9]
+        zero scratch[0..8]
+        run  commit: ->
+        zero scratch[0..16]
+      checked: no input is lost, and the reply matches a run with two buffers
+
+    scratch to reserve: 16 bytes
+
+    """
+  with_tool(() => {
+    expect run_command("", input) == CommandResult { stdout: expected }
+  })
+}
+
+test "that's so even if it's overwritten next, but not for other moves" with scenarios {
+  input = """
+    buffer 8
+    message two_moves
+      request pin 4 secret
+      request amount 4
+      temp tries 8
+      temp room 10
+      reply ok 8 at 0
+      step start: -> tries
+      step count: tries -> ok
+      step verify after count: pin amount -> room
+    """
+  expected = """
+    message two_moves
+      reply: 8 bytes
+        ok buffer[0..8] pinned
+      scratch: 18 bytes, the least possible
+      work:
+        run  start: -> tries scratch[0..8]
+        save pin: buffer[0..4] -> scratch[8..12]
+        save amount: buffer[4..8] -> scratch[12..16]
+        run  count: tries scratch[0..8] -> ok buffer[0..8]
+        move pin: scratch[8..12] -> scratch[0..4]
+        zero scratch[8..12]
+        move amount: scratch[12..16] -> scratch[4..8]
+        run  verify: pin scratch[0..4] amount scratch[4..8] -> room scratch[8..18]
+        zero scratch[0..4]
+        zero scratch[0..18]
+      checked: no input is lost, and the reply matches a run with two buffers
+
+    scratch to reserve: 18 bytes
+
+    """
+  with_tool(() => {
+    expect run_command("", input) == CommandResult { stdout: expected }
+  })
+}
+
+test "a wipe leaves alone the bytes that a reply field has gone over" with scenarios {
+  input = """
+    buffer 8
+    message in_pieces
+      request pin 8 secret
+      reply ok 2 at 3
+      step verify reads_first: pin -> ok
+    message covered
+      request pin 8 secret
+      reply token 8 at 0
+      step issue reads_first: pin -> token
+    """
+  expected = """
+    message in_pieces
+      reply: 5 bytes
+        ok buffer[3..5] pinned
+      scratch: 0 bytes, the least possible
+      work:
+        run  verify: pin buffer[0..8] -> ok buffer[3..5]
+        zero buffer[0..3]
+        zero buffer[5..8]
+        zero buffer[0..3]
+      checked: no input is lost, and the reply matches a run with two buffers
+
+    message covered
+      reply: 8 bytes
+        token buffer[0..8] pinned
+      scratch: 0 bytes, the least possible
+      work:
+        run  issue: pin buffer[0..8] -> token buffer[0..8]
+      checked: no input is lost, and the reply matches a run with two buffers
+
+    scratch to reserve: 0 bytes
+
+    """
+  with_tool(() => {
+    expect run_command("", input) == CommandResult { stdout: expected }
+  })
+}
