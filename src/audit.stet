@@ -26,10 +26,11 @@ type Content = junk | zero | byte_of(FieldId, index: Int)
 // The scratch space has exactly the size that the plan reports.
 type Memory { buffer: List<Content>, scratch: List<Content> }
 
-// A cell that's labeled as a field's byte, or as zero, really has that byte.
+// Each cell really has the byte that it's labeled with, though junk in the buffer may be anything.
 spec fn is_true(message: Message, done: [Action], area: Area, cells: [Content]) -> Bool {
   every address, content in cells {
-    content is :junk or rules.origin(message, done, area, address) == meaning(message, content)
+    (area is :buffer and content is :junk)
+      or rules.origin(message, done, area, address) == meaning(message, content)
   }
 }
 

@@ -163,3 +163,18 @@ test "a secret's copy in scratch has to be wiped, and so has what a move leaves 
   partial: Action = :zero(in_scratch(each(0, 2)), 3)
   expect check(message, Plan { ..plan, actions: plan.actions + [partial] }) fails :secret_left
 }
+
+test "a working value can't be relied on to replace what a secret's move leaves behind" {
+  message =
+    message_from(3, "request a 3 secret; reply x 3; temp room 2; step s reads_first: a -> x room")
+  plan = moving_plan(2, 0)
+  moves = plan.actions[..2]
+  rest: List<Action> = [
+    :run(0, [in_scratch(0)], [in_buffer(0), in_scratch(3)]),
+    :zero(in_scratch(0), 5),
+  ]
+  check(message, Plan { ..plan, actions: moves + [:zero(in_scratch(3), 2)] + rest })
+  expect check(message, Plan { ..plan, actions: moves + rest }) fails :secret_left
+  partial: Action = :zero(in_scratch(each(3, 4)), 1)
+  expect check(message, Plan { ..plan, actions: moves + [partial] + rest }) fails :secret_left
+}

@@ -5,6 +5,7 @@ part of audit
 fn check_wipes(message: Message, plan: Plan) {
   proved require rules.fits_reply(message, plan)
   claim if succeeds { rules.wipes_secrets(message, plan) }
+  claim if succeeds { rules.keeps_results_off_secrets(message, plan.actions) }
 
   due = wipe.secrets_due(message, plan.actions)
   var memory = Memory.holding_request(message, plan), checked: Size = 0
@@ -12,6 +13,7 @@ fn check_wipes(message: Message, plan: Plan) {
   for at, action in plan.actions {
     invariant memory.follows(message, plan, plan.actions[..at])
     invariant lists_copies(message, plan.actions[..at], copies)
+    invariant rules.keeps_results_off_secrets(message, plan.actions[..at])
     invariant checked <= at and are_gone(message, plan.actions[..at], due[..checked])
     invariant every count in 0..at {
       plan.actions[count] is :zero(_, _) or rules.has_no_spent_secret(message, plan, count)
@@ -22,12 +24,37 @@ fn check_wipes(message: Message, plan: Plan) {
       checked = at + 1
     }
 
+    memory.check_room(message, plan, at)
     memory.perform(message, plan, at)
     if action is :save(:request(field), _, to) { copies[field].push(to) }
     proof all_stay_gone(message, plan.actions[..at + 1], due[..checked])
   }
 
   memory.check_gone(message, plan, plan.actions.size, copies, due[checked..])
+}
+
+// A step needn't fill its working values, so they can't be relied on to replace a secret.
+fn Memory.check_room(self, message: Message, plan: Plan, at: Size) {
+  proved require at < plan.actions.size and @follows(message, plan, plan.actions[..at])
+  claim if succeeds {
+    rules.covers_no_secret(message, plan.actions[..at], plan.actions[at])
+  }
+
+  :run(index, _, targets) = plan.actions[at] else return
+  step = message.steps[index]
+  for position, target in targets {
+    if target.area is :buffer { continue }
+    for address in target.offset..target.offset + message.size_of(step.outputs[position]) {
+      if may_be_secret(message, @scratch[address]) { fail Flaw.secret_left }
+    }
+  }
+}
+
+fn may_be_secret(message: Message, content: Content) -> Bool {
+  claim if not result { not rules.is_secret(message, meaning(message, content)) }
+
+  :byte_of(:request(field), index) = content else return false
+  message.request[field].is_secret or not (0 <= index < message.request[field].size)
 }
 
 // `copies` has every offset that each request field has had in scratch.

@@ -92,6 +92,14 @@ fn Chip.wipes_due(self, message: Message) -> List<Text> {
   lines
 }
 
+// Returns the line for the bytes of the old place that the new one doesn't cover.
+fn wipe_of_move(from: Span, to: Span) -> Text {
+  left = List
+    .filled_by(from.end - from.start, at => from.start + at)
+    .filter(address => not (to.start <= address < to.end))
+  "    zero scratch[{left[0]}..{left[0] + left.size}]"
+}
+
 // Returns the text without the lines that wipe secrets.
 fn follow(message: Message, text: Str) -> Text {
   var chip = Chip.holding_request(message), rest = "", wipes = List<Text>()
@@ -103,11 +111,13 @@ fn follow(message: Message, text: Str) -> Text {
       ["scratch:", size, ..] =>
         chip.areas["scratch"] = labels("junk", size.to_int() else panic("{line}"))
       ["work:"] => wipes = chip.wipes_due(message)
-      ["save" | "move", name, from, "->", to] => {
+      [verb, name, from, "->", to] if verb is "save" | "move" => {
         chip.copy_bytes(read_span(from), read_span(to))
         copied = chip.read(read_span(to))
         expect copied == labels(name.trim_suffix(":"), copied.size)
         if from.starts_with("buffer") { just_saved.push(read_span(from)) }
+        is_secret = message.request.any(field => field.is_secret and "{field.name}:" == name)
+        if verb == "move" and is_secret { wipes = [wipe_of_move(read_span(from), read_span(to))] }
       }
       ["run", name, ..] => {
         // A field is saved only if the very next step overwrites it.

@@ -10,6 +10,7 @@ pub spec fn is_safe(message: Message, plan: Plan) -> Bool {
     and ends_with_reply(message, plan)
     and wipes_scratch(message, plan)
     and wipes_secrets(message, plan)
+    and keeps_results_off_secrets(message, plan.actions)
     and every at, action in plan.actions {
       stays_inside(message, plan, action)
         and waits_its_turn(message, plan.actions[..at], action)
@@ -188,6 +189,25 @@ pub spec fn is_part_of(byte: Origin, field: RequestField) -> Bool {
   byte is :request(address) and field.offset <= address < field.offset + field.size
 }
 
+// No step's result goes over a byte of a secret in scratch, where it could hide that byte from a
+// wipe without replacing it.
+pub spec fn keeps_results_off_secrets(message: Message, actions: [Action]) -> Bool {
+  every at, action in actions { covers_no_secret(message, actions[..at], action) }
+}
+
+pub spec fn covers_no_secret(message: Message, done: [Action], action: Action) -> Bool {
+  :run(index, _, targets) = action else return true
+  step = message.steps.get(index) else return false
+  every address: Int {
+    output_at(message, step, targets, :scratch, address) is none
+      or not is_secret(message, origin(message, done, :scratch, address))
+  }
+}
+
+pub spec fn is_secret(message: Message, byte: Origin) -> Bool {
+  any field in message.request { field.is_secret and is_part_of(byte, field) }
+}
+
 pub spec fn is_reply_byte(message: Message, plan: Plan, address: Int, byte: Origin) -> Bool {
   match byte {
     :result(:reply(field), index) => {
@@ -271,4 +291,57 @@ pub proof fn no_temp_reaches_buffer(message: Message, plan: Plan, count: Int, ad
   claim origin(message, plan.actions[..count], :buffer, address) is not :result(:temp(_), _)
 
   if count > 0 { no_temp_reaches_buffer(message, plan, count - 1, address) }
+}
+
+// Returns the origin of a byte in scratch after the actions, if no step writes anything there.
+pub spec fn unfilled_origin(message: Message, done: [Action], address: Int) -> Origin {
+  decreases (done.size, max(address, 0))
+
+  last = done.last() else return :junk
+  before = done[..done.size - 1]
+  match last {
+    :save(field, from, to) if to <= address < to + size_of(message, field) => {
+      source = from.offset + address - to
+      if from.area is :buffer { return origin(message, before, :buffer, source) }
+      unfilled_origin(message, if to <= source < address { done } else { before }, source)
+    }
+    :zero(place, size) if includes(place, size, :scratch, address) => :zero
+    else => unfilled_origin(message, before, address)
+  }
+}
+
+// Once a secret's wipe is done, none of it is in scratch, even if no step fills its working values.
+pub proof fn no_secret_outlives_wipe(
+  message: Message,
+  plan: Plan,
+  count: Int,
+  secret: Size,
+  address: Int,
+) {
+  require is_safe(message, plan), secret < message.request.size, message.request[secret].is_secret
+  require 0 <= count <= plan.actions.size, is_spent(message, plan.actions, count, secret)
+  require plan.actions.get(count) is not some(:zero(_, _))
+  claim not is_part_of(
+    unfilled_origin(message, plan.actions[..count], address),
+    message.request[secret],
+  )
+
+  filling_hides_no_secret(message, plan.actions, count, address)
+}
+
+proof fn filling_hides_no_secret(message: Message, actions: [Action], count: Int, address: Int) {
+  require keeps_results_off_secrets(message, actions), 0 <= count <= actions.size
+  decreases (count, max(address, 0))
+
+  spec byte = unfilled_origin(message, actions[..count], address)
+  claim if is_secret(message, byte) { origin(message, actions[..count], :scratch, address) == byte }
+
+  if count > 0 {
+    filling_hides_no_secret(message, actions, count - 1, address)
+    if actions[count - 1] is :save(_, from, to) {
+      source = from.offset + address - to
+      filling_hides_no_secret(message, actions, count - 1, source)
+      if to <= source < address { filling_hides_no_secret(message, actions, count, source) }
+    }
+  }
 }
