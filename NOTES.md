@@ -1,7 +1,7 @@
 # Notes
 
 ## Open questions
-- **What's wiped when a result has already gone over a secret?** The ticket doesn't say, and zeroing the whole field would break rule 2 or 8. So a wipe clears just the bytes that still hold the secret. That may take several `zero` lines, or none if it's all been overwritten. It relies on each step writing every byte of its results, even of a working value that's only room.
+None.
 
 ## Rules that must always hold
 1. No request byte is overwritten while a step still needs it, unless it was saved first.
@@ -12,7 +12,7 @@
 6. I'm told that a reply doesn't fit only when it really doesn't.
 7. A working value is never put in the buffer, and nothing of it is left in scratch when the plan ends.
 8. No step runs before one that it's `after`, and every step finds its inputs intact, working values included.
-9. Once a secret's wipe is done, no byte of it is left in the buffer or in scratch.
+9. Once a secret's wipe is done, no byte of it is left in the buffer or in scratch. That holds for scratch even if no step fills its working values.
 10. Apart from the added `zero` lines, the plan is the one that I'd get without the `secret` marks.
 11. Steps run as I listed them, unless that takes more scratch.
 
@@ -20,9 +20,11 @@
 - A plan covers only a run in which every step goes ahead. Code that stops early has to wipe scratch and its secrets itself.
 - A secret is wiped straight after the last step to run that reads it, before any other work, or at the very start if no step reads it.
 - Secrets that are due at the same point are wiped in the order of their `request` lines, and never share a `zero` line.
-- A secret's wipe covers the buffer and then scratch, each from the lowest byte up, with one line for each unbroken stretch. If it was moved, only its last place in scratch is wiped, since the others have been overwritten.
+- A secret's wipe covers the buffer and then scratch, each from the lowest byte up, with one line for each unbroken stretch.
+- A wipe leaves alone the bytes that a reply field has gone over, so a step has to write all of such a field.
+- Each `move` of a secret is followed at once by one `zero` line, for the bytes of its old place that its new place doesn't cover, even if they're overwritten next. Other moves get no such line.
 - The closing `zero` lines, for the gaps and for scratch, are printed even where they repeat a wipe.
-- What a step computes from a secret isn't itself a secret.
+- What a step computes from a secret isn't itself a secret, and a working value can't be marked as one.
 - A reply may have zeroed gaps, when that takes less scratch. It starts at byte 0 and ends with its last field.
 - Only `reads_first` lets a step overwrite its inputs, and then only with reply fields.
 - If the listed order needs no more scratch with the printed offsets, the steps run as listed, even if that saves more fields. The offsets aren't chosen to suit that order.

@@ -9,8 +9,7 @@ pub type Scratch { capacity: Size, used: Size = 0, slots: List<Slot> = [] }
 
 pub fn Scratch.new(capacity: Size) -> Scratch { Scratch { capacity } }
 
-// Returns the field's offset, and the slides that have to be made first, in order. The
-// field and those that slide cover every byte that a slide leaves, which a secret's wipe relies on.
+// Returns the field's offset, and the slides that have to be made first, in order.
 pub fn Scratch.allocate(edit self, field: Size, size: Size) -> (Size, List<Slide>) {
   require size > 0, @used + size <= @capacity
 

@@ -23,6 +23,7 @@ pub fn with_wipes(message: Message, take plan: Plan) -> Plan {
   for secret in due[0] { actions.append(traces.wipe(message, secret)) }
   for at, action in plan.actions {
     actions.push(action)
+    if wipe_of_move(message, action) is some(zero) { actions.push(zero) }
     traces.follow(message, action)
     for secret in due[at + 1] { actions.append(traces.wipe(message, secret)) }
   }
@@ -70,6 +71,20 @@ spec fn end_with_reads(message: Message, actions: [Action], counts: [Size]) -> B
   }
 }
 
+// If the action moves a secret, this clears the part of its old place that the new one doesn't
+// cover. What it makes room for may be a working value that no step fills.
+fn wipe_of_move(message: Message, action: Action) -> Action? {
+  claim if result is some(zero) { zero is :zero(_, _) }
+
+  :save(:request(index), from, to) = action else return none
+  field = message.request[index]
+  if not field.is_secret or from.area is :buffer { return none }
+
+  // A move always goes down.
+  left = min(from.offset - to, field.size)
+  :zero(in_scratch(from.offset + field.size - left), left)
+}
+
 fn Traces.new(message: Message, plan: Plan) -> Traces {
   Traces {
     is_overwritten: List.filled(max(message.request_size(), plan.reply_size), false),
@@ -79,7 +94,7 @@ fn Traces.new(message: Message, plan: Plan) -> Traces {
 
 fn Traces.follow(edit self, message: Message, action: Action) {
   match action {
-    // Only the latest copy counts, since whatever a move makes room for covers the one before.
+    // Only the latest copy counts, since each move wipes the one before.
     :save(id, _, to) => if id is :request(field) { @copies[field] = to }
     :run(step, _, targets) => for at, target in targets {
       size = message.size_of(message.steps[step].outputs[at])

@@ -53,13 +53,14 @@ test "each saved secret is wiped in the buffer and then in scratch" {
   ]
 }
 
-test "a secret that's been moved is wiped where it is now, and not where it was" {
+test "a secret that's been moved is wiped where it was at once, and where it is now when it's due" {
   message = message_from(3, """
     request pin 3 secret; reply x 3; temp below 2; temp above 1; temp key 3
     step s: -> below; step t: below -> x above; step u: -> key; step v: pin ->; step w: key ->
     """)
   expect work(message, [0])[3..] == [
     :save(:request(0), in_scratch(2), 0),
+    :zero(in_scratch(3), 2),
     :run(2, [], [in_scratch(3)]),
     :run(3, [in_scratch(0)], []),
     :zero(in_scratch(0), 3),
