@@ -324,3 +324,18 @@ fn shuffled(items: [Int], edit rng: random.Rng) -> List<Int> {
   rng.shuffle(edit result)
   result
 }
+
+// Each step can put its result on its own input. Reply line j lists result `j * stride % count`.
+pub fn in_place_lines(count: Int, stride: Int) -> Text {
+  var request = "", reply = "", steps = ""
+  for index in 0..count {
+    result = index * stride % count
+    request.add("request in{index} {in_place_size(index)}\n")
+    reply.add("reply out{result} {in_place_size(result)}\n")
+    steps.add("step s{index} reads_first: in{index} -> out{index}\n")
+  }
+
+  request + reply + steps
+}
+
+pub fn in_place_size(index: Int) -> Int { 1 + index * 7 % 16 }
