@@ -240,3 +240,25 @@ test "any number of steps run as listed when that takes no more scratch" {
   for index in 1..each(64, 65, 200) { lines.add("step pay{index}: ->;") }
   expect order_of(plan_message(message_from(8, lines), 1).plan).is_sorted()
 }
+
+test "a reply has gaps only if forbidding them would take more scratch" {
+  field_count = each(14, 24, 70)
+  var with_gaps = 0
+  for seed in u64(0)..30 {
+    message = samples.loose_message(seed, field_count)
+    plan = plan_message(message, 1).plan
+    if plan.reply_size == samples.field_bytes(message) { continue }
+    expect plan_message(samples.forbidding_gaps(message), 1).plan.scratch_size > plan.scratch_size
+    with_gaps += 1
+  }
+
+  expect with_gaps >= 5
+}
+
+test "or would leave no plan, as it may with pins" (seed: u64) {
+  message = random_message(seed, 24, 8)
+  plan = plan_message(message, 1).plan catch Problem(_) { return }
+  if plan.reply_size == samples.field_bytes(message) { return }
+  without = plan_message(samples.forbidding_gaps(message), 1).plan catch Problem(_) { return }
+  expect without.scratch_size > plan.scratch_size
+}

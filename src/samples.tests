@@ -339,3 +339,36 @@ pub fn in_place_lines(count: Int, stride: Int) -> Text {
 }
 
 pub fn in_place_size(index: Int) -> Int { 1 + index * 7 % 16 }
+
+// Makes a message with too many free fields for the search to finish, whose buffer has a few bytes
+// to spare for gaps. Each step reads one or two request fields.
+pub fn loose_message(seed: u64, field_count: Int) -> Message {
+  var rng = random.new(seed), lines = ""
+  request = List.filled_by(field_count, _ => rng.between(1, 12))
+  reply = List.filled_by(field_count, _ => rng.between(1, 12))
+  inputs = List.filled_by(field_count, index => "in{index}")
+  for index, size in request { lines.add("request in{index} {size};") }
+  for index, size in reply {
+    lines.add(
+      "reply out{index} {size}; step s{index}{if rng.chance(0.3) { " reads_first" } else { "" }}:"
+    )
+    lines.add(" {rng.sample(inputs, rng.between(1, 2)).join(" ")} -> out{index};")
+  }
+
+  message_from(max(request.sum(), reply.sum()) + rng.between(1, 8), lines)
+}
+
+pub fn field_bytes(message: Message) -> Int { message.reply.sum(field => Int(field.size)) }
+
+// Adds the `max_reply` that forbids gaps.
+pub fn forbidding_gaps(loose: Message) -> Message {
+  Message(
+    loose.name,
+    loose.buffer_size,
+    field_bytes(loose),
+    loose.request,
+    loose.reply,
+    loose.temps,
+    loose.steps,
+  )
+}
