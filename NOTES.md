@@ -25,7 +25,7 @@ None.
 - Each `move` of a secret is followed at once by one `zero` line, for the bytes of its old place that its new place doesn't cover, even if they're overwritten next. Other moves get no such line.
 - The closing `zero` lines, for the gaps and for scratch, are printed even where they repeat a wipe.
 - What a step computes from a secret isn't itself a secret, and a working value can't be marked as one.
-- A reply may have zeroed gaps, when that takes less scratch. It starts at byte 0 and ends with its last field.
+- A reply has zeroed gaps only if, with `max_reply` at the sum of its fields and the same effort, the message would get more scratch or no plan. It starts at byte 0 and ends with its last field.
 - Only `reads_first` lets a step overwrite its inputs, and then only with reply fields.
 - If the listed order needs no more scratch with the printed offsets, the steps run as listed, even if that saves more fields. The offsets aren't chosen to suit that order.
 - Otherwise, in a message of up to 64 steps, two steps that run one straight after the other are out of listed order only if swapping them would raise the message's scratch.

@@ -169,6 +169,15 @@ pub fn Message.temp_bytes(self, ids: [FieldId]) -> Int {
   ids.sum(id => if id is :temp(temp) { Int(@temps[temp].size) } else { 0 })
 }
 
+pub fn Message.reply_bytes(self) -> Int { @reply.sum(field => Int(field.size)) }
+
+// Returns the same message with `max_reply` at the sum of its fields.
+pub fn Message.without_gaps(self) -> Message {
+  require 1 <= @reply_bytes() <= @max_reply
+
+  Message { ..self, max_reply: @reply_bytes() }
+}
+
 // No layout is shorter than this, though there may be none that's this short.
 pub fn Message.shortest_reply(self) -> Int {
   var total = 0, pinned_end = 0

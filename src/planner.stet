@@ -26,6 +26,15 @@ pub type CheckedPlan {
 }
   claim rules.is_safe(@message, @plan)
 
+// A layout and a step order, with the sizes of the plan that they make.
+data Choice {
+  offsets: List<Size>,
+  order: List<Size>,
+  scratch: Int,
+  reply_size: Int,
+  is_optimal: Bool,  // It's known that no plan has less scratch, or the same and a shorter reply.
+}
+
 pub fn plan_message(message: Message, effort: Effort) -> CheckedPlan {
   claim if succeeds { result.message == message }
   claim if succeeds {
@@ -34,19 +43,60 @@ pub fn plan_message(message: Message, effort: Effort) -> CheckedPlan {
 
   claim if fails packing.Problem(problem) { packing.is_real(message, problem) }
 
-  holes = packing.holes(message)
-  offsets = packing.first_offsets(message, holes, effort * packing_budget)
-  graph = Graph.new(message)
-  good = good_solution(message, graph, holes, offsets, effort)
-  (best, is_finished) = exhaust.search(message, graph, holes, good, effort * exhaustive_budget)
-  (order, _) = listed.restore_order(message, graph, best.offsets, best.order, best.score.scratch)
-  plan = wipe.with_wipes(message, assemble.plan(message, best.offsets, order))
+  best = choose(message, effort)
+  plan = wipe.with_wipes(message, assemble.plan(message, best.offsets, best.order))
   audit.check(message, plan)
   trial.check(message, plan)
 
   // The search only ruled out plans that beat its own score, so this plan has to meet that score.
-  floor = if is_finished { best.score.scratch } else { message.scratch_floor() }
+  floor = if best.is_optimal { best.scratch } else { message.scratch_floor() }
   CheckedPlan { message, plan, is_least_scratch: plan.scratch_size == floor }
+}
+
+// A search that doesn't finish can do better with fewer layouts to try. So a reply only keeps its
+// gaps if a search that forbids them does worse.
+fn choose(message: Message, effort: Effort) -> Choice {
+  claim if fails packing.Problem(problem) { packing.is_real(message, problem) }
+
+  graph = Graph.new(message)
+  var best = search(message, graph, effort)
+  if best.may_lose_gaps(message) { best.try_without_gaps(message, graph, effort) }
+  best
+}
+
+fn Choice.beats(self, other: Choice) -> Bool {
+  (@scratch, @reply_size) < (other.scratch, other.reply_size)
+}
+
+// It has gaps, and neither a pin nor a finished search shows that it needs them.
+fn Choice.may_lose_gaps(self, message: Message) -> Bool {
+  total = message.reply_bytes()
+  @reply_size > total and message.shortest_reply() == total and not @is_optimal
+}
+
+fn Choice.try_without_gaps(edit self, message: Message, graph: Graph, effort: Effort) {
+  found = search(message.without_gaps(), graph, effort) catch _ { return }
+
+  // Even if that search finished, gaps might still save scratch.
+  if found.beats(self) { self = Choice { ..found, is_optimal: false } }
+}
+
+fn search(message: Message, graph: Graph, effort: Effort) -> Choice {
+  claim if fails packing.Problem(problem) { packing.is_real(message, problem) }
+
+  holes = packing.holes(message)
+  offsets = packing.first_offsets(message, holes, effort * packing_budget)
+  good = good_solution(message, graph, holes, offsets, effort)
+  (best, is_finished) = exhaust.search(message, graph, holes, good, effort * exhaustive_budget)
+  (order, scratch) =
+    listed.restore_order(message, graph, best.offsets, best.order, best.score.scratch)
+  Choice {
+    offsets: best.offsets,
+    order,
+    scratch,
+    reply_size: best.score.reply_size,
+    is_optimal: is_finished,
+  }
 }
 
 // Anneals from the first layout, which keeps the reply short. If that may need more scratch than
