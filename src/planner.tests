@@ -262,3 +262,10 @@ test "or would leave no plan, as it may with pins" (seed: u64) {
   without = plan_message(samples.forbidding_gaps(message), 1).plan catch Problem(_) { return }
   expect without.scratch_size > plan.scratch_size
 }
+
+fn sizes_of(plan: Plan) -> (Size, Size) { (plan.scratch_size, plan.reply_size) }
+
+test "twice the default effort doesn't give a worse plan" {
+  message = message_from(247, samples.in_place_lines(29, 17))
+  expect sizes_of(plan_message(message, 200).plan) <= sizes_of(plan_message(message, 100).plan)
+}
