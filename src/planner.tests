@@ -269,3 +269,10 @@ test "twice the default effort doesn't give a worse plan" {
   message = message_from(247, samples.in_place_lines(29, 17))
   expect sizes_of(plan_message(message, 200).plan) <= sizes_of(plan_message(message, 100).plan)
 }
+
+// One more unit of effort sends the annealing another way, which may well be a worse one.
+test "no effort above the default gives more scratch, or the same and a longer reply" {
+  set_time_limit(120s)
+  message = samples.loose_message(u64(each(5..8)), 70, max_inputs: 8)
+  expect sizes_of(plan_message(message, 101).plan) <= sizes_of(plan_message(message, 100).plan)
+}

@@ -341,8 +341,8 @@ pub fn in_place_lines(count: Int, stride: Int) -> Text {
 pub fn in_place_size(index: Int) -> Int { 1 + index * 7 % 16 }
 
 // Makes a message with too many free fields for the search to finish, whose buffer has a few bytes
-// to spare for gaps. Each step reads one or two request fields.
-pub fn loose_message(seed: u64, field_count: Int) -> Message {
+// to spare for gaps. Each step reads from one to `max_inputs` request fields.
+pub fn loose_message(seed: u64, field_count: Int, max_inputs: Int = 2) -> Message {
   var rng = random.new(seed), lines = ""
   request = List.filled_by(field_count, _ => rng.between(1, 12))
   reply = List.filled_by(field_count, _ => rng.between(1, 12))
@@ -352,7 +352,7 @@ pub fn loose_message(seed: u64, field_count: Int) -> Message {
     lines.add(
       "reply out{index} {size}; step s{index}{if rng.chance(0.3) { " reads_first" } else { "" }}:"
     )
-    lines.add(" {rng.sample(inputs, rng.between(1, 2)).join(" ")} -> out{index};")
+    lines.add(" {rng.sample(inputs, rng.between(1, max_inputs)).join(" ")} -> out{index};")
   }
 
   message_from(max(request.sum(), reply.sum()) + rng.between(1, 8), lines)
