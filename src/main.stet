@@ -13,8 +13,8 @@ import ./report
 
 // Plans how a chip can build each reply in the buffer that holds its request.
 data Options {
-  file: cli.File?,       // the messages, which are read from standard input if it's left out
-  effort: Effort = 100,  // how long to search for a better plan
+  file: cli.File?,  // the messages, which are read from standard input if it's left out
+  effort: Effort = planner.default_effort,  // how long to search for a better plan
 }
 
 Options is cli.Cli { file as "FILE", effort as "--effort N" }

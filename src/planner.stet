@@ -19,6 +19,8 @@ const exhaustive_budget = 1_000_000
 
 pub type Effort = Int where 1 <= it <= 1_000_000
 
+pub const default_effort = 100
+
 pub type CheckedPlan {
   pub readonly message: Message,
   pub readonly plan: Plan,
@@ -53,13 +55,24 @@ pub fn plan_message(message: Message, effort: Effort) -> CheckedPlan {
   CheckedPlan { message, plan, is_least_scratch: plan.scratch_size == floor }
 }
 
-// A search that doesn't finish can do better with fewer layouts to try. So a reply only keeps its
-// gaps if a search that forbids them does worse.
-fn choose(message: Message, effort: Effort) -> Choice {
+// A search that doesn't finish can do better with less effort, or with fewer layouts to try. So it
+// also has to beat one at the usual effort, and it only keeps its gaps if forbidding them does
+// worse. Tests pass a low `usual_effort` to save time.
+fn choose(message: Message, effort: Effort, usual_effort: Effort = default_effort) -> Choice {
   claim if fails packing.Problem(problem) { packing.is_real(message, problem) }
 
   graph = Graph.new(message)
   var best = search(message, graph, effort)
+  if effort > usual_effort and not best.is_optimal {
+    usual = search_or_none(message, graph, usual_effort)
+    if usual is some(found) and (found.is_optimal or found.beats(best)) { best = found }
+
+    // The usual effort would try this for its own plan, even if the best so far has no gaps.
+    if best.may_lose_gaps(message) or (usual is some(found) and found.may_lose_gaps(message)) {
+      best.try_without_gaps(message, graph, usual_effort)
+    }
+  }
+
   if best.may_lose_gaps(message) { best.try_without_gaps(message, graph, effort) }
   best
 }
@@ -75,10 +88,15 @@ fn Choice.may_lose_gaps(self, message: Message) -> Bool {
 }
 
 fn Choice.try_without_gaps(edit self, message: Message, graph: Graph, effort: Effort) {
-  found = search(message.without_gaps(), graph, effort) catch _ { return }
+  found = search_or_none(message.without_gaps(), graph, effort) else return
 
   // Even if that search finished, gaps might still save scratch.
   if found.beats(self) { self = Choice { ..found, is_optimal: false } }
+}
+
+// For a message that already has a plan, so a failure here mustn't reach the user.
+fn search_or_none(message: Message, graph: Graph, effort: Effort) -> Choice? {
+  search(message, graph, effort) catch _ { none }
 }
 
 fn search(message: Message, graph: Graph, effort: Effort) -> Choice {
@@ -90,13 +108,9 @@ fn search(message: Message, graph: Graph, effort: Effort) -> Choice {
   (best, is_finished) = exhaust.search(message, graph, holes, good, effort * exhaustive_budget)
   (order, scratch) =
     listed.restore_order(message, graph, best.offsets, best.order, best.score.scratch)
-  Choice {
-    offsets: best.offsets,
-    order,
-    scratch,
-    reply_size: best.score.reply_size,
-    is_optimal: is_finished,
-  }
+  reply_size = best.score.reply_size
+  is_ideal = scratch == message.scratch_floor() and reply_size == message.shortest_reply()
+  Choice { offsets: best.offsets, order, scratch, reply_size, is_optimal: is_finished or is_ideal }
 }
 
 // Anneals from the first layout, which keeps the reply short. If that may need more scratch than
