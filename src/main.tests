@@ -695,3 +695,10 @@ fn expect_in_place(options: Str, buffer_size: Int, count: Int, stride: Int) {
 test "a reply gets no gaps that save no scratch" with scenarios {
   with_tool(() => expect_in_place("", buffer_size: 2048, count: 20, stride: 11))
 }
+
+test "results go on their own inputs, however the reply lines are ordered" with scenarios {
+  with_tool(() => {
+    expect_in_place("", buffer_size: 332, count: 40, stride: 11)
+    expect_in_place("--effort 200", buffer_size: 247, count: 29, stride: 17)
+  })
+}
