@@ -128,6 +128,31 @@ test "a reply that nearly fits after its request saves no more than it overlaps"
   expect_no_worse_than_hidden(samples.nearly_roomy_message(seed, request_count, reply_count))
 }
 
+test "results that can go on their own inputs cost no scratch" (seed: u64) {
+  (count, free_count, pin_count) = each((20, 0, 0), (30, 5, 2), (70, 10, 0), (70, 10, 4))
+  expect_no_worse_than_hidden(samples.in_place_message(seed, count, free_count, pin_count))
+}
+
+test "so they do between many pins, whose holes they fill exactly" {
+  expect_no_worse_than_hidden(samples.in_place_message(u64(each(0..5)), 60, 4, 20))
+}
+
+// Fitting the largest fields first puts two of 8 bytes in a hole, and then gives up.
+test "they get their plan even where fitting the fields between the pins gives up" {
+  var lines = ""
+  for hole in 0..16 {
+    for at, (size, offset) in [(8, 0), (6, 8), (6, 14)] {
+      name = "{hole}_{at}"
+      lines.add("request in{name} {size} at {22 * hole + offset}; reply out{name} {size};")
+      lines.add("step s{name} reads_first: in{name} -> out{name};")
+    }
+
+    lines.add("reply pin{hole} 1 at {22 * hole + 21}; step p{hole}: -> pin{hole};")
+  }
+
+  expect plan_message(message_from(22 * 16, lines), 1).plan.scratch_size == 0
+}
+
 test "a check runs before its input is overwritten" {
   message = message_from(4, "request pin 4; reply x 4; step answer: -> x; step verify: pin ->")
   expect plan_message(message, 1).plan.actions

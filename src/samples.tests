@@ -306,6 +306,51 @@ pub fn nearly_roomy_message(seed: u64, request_count: Int, reply_count: Int) -> 
   }
 }
 
+// Makes a message in a full buffer, whose hidden plan puts `count` results on their own inputs, and
+// `free_count` others in the one stretch that no step reads. Each pin is over an input that later
+// steps may read, and the reply's lines are shuffled.
+pub fn in_place_message(seed: u64, count: Int, free_count: Int, pin_count: Int) -> Planted {
+  var rng = random.new(seed), lines = "temp key 2; step derive: -> key;", end = 0
+  var reply = List<(Text, Int)>(), steps = List<Text>()
+  pins = List.filled_by(pin_count, index => "in{count + index}")
+
+  // The parts of the buffer are the inputs, the pins and then the stretch, in any order.
+  for index in shuffled(List.filled_by(count + pin_count + 1, each => each), edit rng) {
+    if index == count + pin_count {
+      for field in 0..free_count {
+        size = rng.between(1, 12)
+        reply.push(("reply free{field} {size};", end))
+        steps.push("step f{field}: {rng.choice(pins) else ""} -> free{field};")
+        end += size
+      }
+
+      continue
+    }
+
+    size = rng.between(1, 12)
+    lines.add("request in{index} {size} at {end};")
+    if index < count {
+      (key, room) = if rng.chance(0.2) { ("key", "room{index}") } else { ("", "") }
+      if room != "" { lines.add("temp {room} 1;") }
+      reply.push(("reply out{index} {size};", end))
+      steps.push("step s{index} reads_first: {key} in{index} -> out{index} {room};")
+    } else {
+      reply.push(("reply out{index} {size} at {end};", end))
+      steps.push("step s{index}: {rng.choice(pins) else ""} -> out{index};")
+    }
+
+    end += size
+  }
+
+  rng.shuffle(edit reply)
+  rng.shuffle(edit steps)
+  Planted {
+    message: message_from(end, lines + reply.map(field => copy field.0).join("") + steps.join("")),
+    offsets: reply.map(field => field.1),
+    order: List.filled_by(steps.size + 1, step => step),
+  }
+}
+
 // There's a step for each reply field. The last reads everything, as one that signs the reply does,
 // so no input is finished early.
 fn steps_reading_widely(edit rng: random.Rng, request_count: Int, reply_count: Int) -> Text {
