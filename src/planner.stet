@@ -77,6 +77,20 @@ fn choose(message: Message, effort: Effort, usual_effort: Effort = default_effor
   best
 }
 
+// Restoring the order can lower the scratch, so it's done before any two choices are compared.
+fn Choice.of(message: Message, graph: Graph, solution: Solution, is_finished: Bool) -> Choice {
+  Solution { offsets, order: found_order, score } = solution
+  (order, scratch) = listed.restore_order(message, graph, offsets, found_order, score.scratch)
+  is_ideal = scratch == message.scratch_floor() and score.reply_size == message.shortest_reply()
+  Choice {
+    offsets,
+    order,
+    scratch,
+    reply_size: score.reply_size,
+    is_optimal: is_finished or is_ideal,
+  }
+}
+
 fn Choice.beats(self, other: Choice) -> Bool {
   (@scratch, @reply_size) < (other.scratch, other.reply_size)
 }
@@ -103,14 +117,20 @@ fn search(message: Message, graph: Graph, effort: Effort) -> Choice {
   claim if fails packing.Problem(problem) { packing.is_real(message, problem) }
 
   holes = packing.holes(message)
-  offsets = packing.first_offsets(message, holes, effort * packing_budget)
+  in_place = spare.in_place_offsets(message, graph, holes)
+  offsets = packing.first_offsets(message, holes, effort * packing_budget) catch problem {
+    in_place else fail problem
+  }
+
   good = good_solution(message, graph, holes, offsets, effort)
   (best, is_finished) = exhaust.search(message, graph, holes, good, effort * exhaustive_budget)
-  (order, scratch) =
-    listed.restore_order(message, graph, best.offsets, best.order, best.score.scratch)
-  reply_size = best.score.reply_size
-  is_ideal = scratch == message.scratch_floor() and reply_size == message.shortest_reply()
-  Choice { offsets: best.offsets, order, scratch, reply_size, is_optimal: is_finished or is_ideal }
+  found = Choice.of(message, graph, best, is_finished)
+  if found.is_optimal { return found }
+
+  // This comes last, since a better start can lead a search that doesn't finish to a worse end.
+  layout = in_place else return found
+  placed = Choice.of(message, graph, anneal.search(message, graph, holes, layout, budget: 0), false)
+  if placed.beats(found) { placed } else { found }
 }
 
 // Anneals from the first layout, which keeps the reply short. If that may need more scratch than

@@ -32,3 +32,34 @@ test "it gives a valid layout just when there is one" (seed: u64) {
     audit.check(message, assemble.plan(message, layout, order))
   }
 }
+
+fn lay_out_in_place(message: Message) -> List<Size>? {
+  in_place_offsets(message, Graph.new(message), packing.holes(message))
+}
+
+test "a result goes on its own input, and the others in the first stretch that holds them" {
+  message = message_from(20, """
+    request a 2 at 2; request b 3; reply x 1; reply y 3; reply z 2; reply pin 1 at 7
+    step s: a -> x z pin; step t reads_first: x b -> y
+    """)
+  expect lay_out_in_place(message) == [8, 4, 9, 7]
+}
+
+test "a result doesn't go on an input that it can't have to itself" {
+  lines = each(
+    "reply x 2; step s: a -> x",
+    "reply x 1; step s reads_first: a -> x",
+    "reply x 2; step s reads_first: a b -> x",
+    "reply x 2; step s reads_first: a -> x; step t: a ->",
+    "reply x 2; reply y 2; step s reads_first: a -> x y",
+    "reply x 2; reply y 1 at 7; step s reads_first: a -> x; step t: -> y",
+    "max_reply 7; reply x 2; step s reads_first: a -> x",
+  )
+  layout = lay_out_in_place(message_from(9, "request a 2 at 6; request b 1; {lines}"))
+  expect layout is some(found) and found[0] == 0
+}
+
+test "there's no such layout if no one stretch holds the others" {
+  message = message_from(5, "request a 1 at 2; reply x 2; reply y 2; step s: a -> x y")
+  expect lay_out_in_place(message) is none
+}
