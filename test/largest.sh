@@ -96,3 +96,37 @@ awk -v count=32768 'BEGIN {
   print ""
 }' | expect_scratch '1048576 bytes'
 expect_zeros 65536
+
+# Results that can go on their own inputs all but fill the largest buffer, and are listed shuffled.
+awk -v count=123361 'BEGIN {
+  print "buffer 1048576\nmessage in_place"
+  for (i = 0; i < count; i++) {
+    j = i * 11 % count
+    print "request in" i, 1 + i * 7 % 16 "\nreply out" j, 1 + j * 7 % 16
+  }
+  for (i = 0; i < count; i++) print "step s" i, "reads_first: in" i, "-> out" i
+}' | expect_scratch '0 bytes'
+
+# With the most working values, 64 steps run as listed, except that `log` has to be done with its
+# input before `fill` goes over it.
+awk -v count=1048576 'BEGIN {
+  print "buffer 8\nmessage order\nrequest track 8\nreply ok 8 at 0"
+  for (i = 0; i < count; i++) print "temp t" i, 1
+  printf "step fill: -> ok"
+  for (i = 0; i < count; i++) printf " t%d", i
+  print "\nstep log: track ->"
+  for (i = 1; i <= 62; i++) print "step check" i ": ->"
+}' | expect_scratch '1048576 bytes'
+order=$(awk '$1 == "run" { print $2 }' plan)
+[ "$order" = "$(printf 'log:\nfill:\n'; seq -f 'check%g:' 62)" ] || { echo "ran: $order"; exit 1; }
+
+# Half of the largest buffer is secrets of one byte, which are saved and then all have to be moved.
+# Each move has its own `zero` line, and so has each wipe in scratch. One more ends the plan.
+awk -v count=524288 'BEGIN {
+  print "buffer 1048576\nmessage moves\ntemp tries 1\ntemp room 2\nreply ok", count, "at 0"
+  for (i = 0; i < count; i++) print "request in" i, "1 secret"
+  printf "step start: -> tries\nstep count: tries -> ok\nstep verify after count:"
+  for (i = 0; i < count; i++) printf " in%d", i
+  print " -> room"
+}' | expect_scratch '524290 bytes'
+expect_zeros 1048577
