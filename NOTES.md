@@ -1,7 +1,8 @@
 # Notes
 
 ## Open questions
-None.
+- **May a step that gets its result on its own input also read earlier results?** The ticket only says that it may use working values. I allow it, since that never costs scratch. A result whose input is under a pin, or past `max_reply`, goes with the other free fields.
+- **May ruling out needless gaps take more than twice the time?** The ticket allows twice. The rule needs a whole second search, and with no room for gaps that one can be the longer. On random messages, the two took up to about 2.6 times as long as one. I kept the rule.
 
 ## Rules that must always hold
 1. No request byte is overwritten while a step still needs it, unless it was saved first.
@@ -40,7 +41,7 @@ None.
 - Each message gets its own least scratch, and "scratch to reserve" is the largest of those.
 - A message of up to five steps, five fields a side and a 16-byte buffer gets "the least possible" at the default effort, however many working values it has.
 - A larger one may get "the least found", which can be more than the least. In a full buffer it was up to 6 bytes more on 1 of 20 generated messages with 40 fields a side, and on 7 of 20 with 100.
-- It may give up, with exit code 4, on a reply that fills the holes between its pins exactly. It did on 2 of 20 generated ones with 48 fields and 8 pins, and on 7 of 20 with 16 pins.
-- At any size and effort, a plan needs no more scratch than this layout would with the steps as listed, if the layout is allowed. Each free result of a `reads_first` step goes on that step's input, if they're the step's only reply field and only request field, they're the same size, and no other step reads the input. The other free fields go side by side in one stretch that no step reads and no pin uses. Such a step may also use working values, and read earlier results.
+- It may give up, with exit code 4, even with bytes to spare between the pins. Of generated replies that fill their holes exactly, it did on 2 of 20 with 48 fields and 8 pins, and on 7 of 20 with 16 pins.
+- At any size and effort, a plan needs no more scratch than this layout would with the steps as listed, if the layout is allowed. Each free result of a `reads_first` step goes on that step's input, if they're the step's only reply field and only request field, they're the same size, and no other step reads the input. The other free fields go side by side in one stretch that no step reads and no pin uses. Such a step may also use working values.
 - An effort above the default never gives more scratch than the default does, or a longer reply with the same scratch. Of any other two efforts, the higher may do worse.
 - The same file and effort always give the same plan.
