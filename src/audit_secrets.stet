@@ -14,6 +14,8 @@ fn check_wipes(message: Message, plan: Plan) {
     invariant memory.follows(message, plan, plan.actions[..at])
     invariant lists_copies(message, plan.actions[..at], copies)
     invariant rules.keeps_results_off_secrets(message, plan.actions[..at])
+
+    // A secret that's been found gone stays gone, so each one is only looked for once.
     invariant checked <= at and are_gone(message, plan.actions[..at], due[..checked])
     invariant every count in 0..at {
       plan.actions[count] is :zero(_, _) or rules.has_no_spent_secret(message, plan, count)
