@@ -303,14 +303,21 @@ test "no effort above the default gives more scratch, or the same and a longer r
 }
 
 // With 2 in place of the default effort, many more messages can be tried.
+fn expect_higher_effort_keeps_up(message: Message) {
+  (usual, higher) = (choose(message, 2, usual_effort: 2), choose(message, 3, usual_effort: 2))
+  expect (higher.scratch, higher.reply_size) <= (usual.scratch, usual.reply_size)
+  if higher.reply_size > samples.field_bytes(message) {
+    expect choose(samples.forbidding_gaps(message), 3, usual_effort: 2).scratch > higher.scratch
+  }
+}
+
 test "a higher effort keeps up with the usual one, and still has no needless gaps" {
   (field_count, max_inputs) = each((14, 4), (24, 2), (70, 2), (70, 8))
   for seed in u64(0)..25 {
-    message = samples.loose_message(seed, field_count, max_inputs)
-    (usual, higher) = (choose(message, 2, usual_effort: 2), choose(message, 3, usual_effort: 2))
-    expect (higher.scratch, higher.reply_size) <= (usual.scratch, usual.reply_size)
-    if higher.reply_size > samples.field_bytes(message) {
-      expect choose(samples.forbidding_gaps(message), 3, usual_effort: 2).scratch > higher.scratch
-    }
+    expect_higher_effort_keeps_up(samples.loose_message(seed, field_count, max_inputs))
   }
+}
+
+test "that holds where only the usual effort can close the higher one's gaps" {
+  expect_higher_effort_keeps_up(samples.loose_message(323, 14, 4))
 }
