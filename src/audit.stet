@@ -26,11 +26,17 @@ type Content = junk | zero | byte_of(FieldId, index: Int)
 // The scratch space has exactly the size that the plan reports.
 type Memory { buffer: List<Content>, scratch: List<Content> }
 
-// Each cell really has the byte that it's labeled with, though junk in the buffer may be anything.
+// A cell that's labeled as a field's byte, or as zero, really has that byte.
 spec fn is_true(message: Message, done: [Action], area: Area, cells: [Content]) -> Bool {
   every address, content in cells {
-    (area is :buffer and content is :junk)
-      or rules.origin(message, done, area, address) == meaning(message, content)
+    content is :junk or rules.origin(message, done, area, address) == meaning(message, content)
+  }
+}
+
+// Junk in scratch has never been written, so it's no part of the request.
+spec fn is_junk_unwritten(message: Message, done: [Action], scratch: [Content]) -> Bool {
+  every address, content in scratch {
+    if content is :junk { rules.origin(message, done, :scratch, address) is :junk }
   }
 }
 
@@ -47,6 +53,7 @@ spec fn Memory.follows(self, message: Message, plan: Plan, done: [Action]) -> Bo
     and @scratch.size == plan.scratch_size
     and is_true(message, done, :buffer, @buffer)
     and is_true(message, done, :scratch, @scratch)
+    and is_junk_unwritten(message, done, @scratch)
 }
 
 pub fn check(message: Message, plan: Plan) {
