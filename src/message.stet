@@ -152,7 +152,7 @@ pub fn Message.request_under(self, start: Int, size: Int) -> (Int, Int) {
   (first, past)
 }
 
-// A reply ends where its last field does.
+// A reply ends where its last field does, so its size includes any gaps.
 pub fn Message.reply_size(self, offsets: [Size]) -> Size {
   var end: Size = 0
   for index, field in @reply { end = max(end, offsets[index] + field.size) }
@@ -169,22 +169,21 @@ pub fn Message.temp_bytes(self, ids: [FieldId]) -> Int {
   ids.sum(id => if id is :temp(temp) { Int(@temps[temp].size) } else { 0 })
 }
 
-pub fn Message.reply_bytes(self) -> Int { @reply.sum(field => Int(field.size)) }
+pub fn Message.sum_of_reply_fields(self) -> Int { @reply.sum(field => Int(field.size)) }
 
 // Returns the same message with `max_reply` at the sum of its fields.
 pub fn Message.without_gaps(self) -> Message {
-  require 1 <= @reply_bytes() <= @max_reply
+  require 1 <= @sum_of_reply_fields() <= @max_reply
 
-  Message { ..self, max_reply: @reply_bytes() }
+  Message { ..self, max_reply: @sum_of_reply_fields() }
 }
 
 // No layout is shorter than this, though there may be none that's this short.
 pub fn Message.shortest_reply(self) -> Int {
-  var total = 0, pinned_end = 0
+  var pinned_end = 0
   for field in @reply {
-    total += field.size
     if field.pin is some(offset) { pinned_end = max(pinned_end, offset + field.size) }
   }
 
-  max(total, pinned_end)
+  max(@sum_of_reply_fields(), pinned_end)
 }

@@ -70,7 +70,7 @@ pub fn holes(message: Message) -> List<Hole> {
 pub fn first_offsets(message: Message, reply_holes: [Hole], budget: Int) -> List<Size> {
   claim if fails problem { is_real(message, problem) }
 
-  total = message.reply.sum(field => Int(field.size))
+  total = message.sum_of_reply_fields()
   if total > message.max_reply { fail Problem.too_large(total) }
 
   largest_first = free_fields(message).sorted_by(field => -message.reply[field].size)

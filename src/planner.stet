@@ -97,7 +97,7 @@ fn Choice.beats(self, other: Choice) -> Bool {
 
 // It has gaps, and neither a pin nor a finished search shows that it needs them.
 fn Choice.may_lose_gaps(self, message: Message) -> Bool {
-  total = message.reply_bytes()
+  total = message.sum_of_reply_fields()
   @reply_size > total and message.shortest_reply() == total and not @is_optimal
 }
 
