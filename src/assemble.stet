@@ -18,9 +18,9 @@ pub fn plan(message: Message, offsets: [Size], order: [Size]) -> Plan {
   var scratch = Scratch.new(scratch_size), actions = List<Action>()
   for turn, index in order {
     for arrival in arrivals[turn] {
-      (offset, slides) = scratch.allocate(arrival, message.size_of(values[arrival].id))
-      for slide in slides {
-        values[slide.field].put_in_scratch(slide.to, turn, edit actions)
+      (offset, moves) = scratch.allocate(arrival, message.size_of(values[arrival].id))
+      for move in moves {
+        values[move.value].put_in_scratch(move.to, turn, edit actions)
       }
 
       values[arrival].put_in_scratch(offset, turn, edit actions)
@@ -70,7 +70,7 @@ fn first_values(message: Message, offsets: [Size], order: [Size]) -> List<Value>
   values
 }
 
-// Returns the position of a field's Value.
+// Returns the position of its Value.
 fn position(message: Message, id: FieldId) -> Size {
   match id {
     :request(field) => field
@@ -92,30 +92,30 @@ fn scratch_arrivals(
   for turn, index in order {
     step = message.steps[index]
     needed_from = if step.reads_first { turn + 1 } else { turn }
-    var fields = List<Size>()
+    var arriving = List<Size>()
     for output in step.outputs {
       :reply(result) = output else continue
       (first, past) = message.request_under(offsets[result], message.reply[result].size)
       for field in first..past {
         if is_saved[field] or values[field].last_used < needed_from { continue }
         is_saved[field] = true
-        fields.push(field)
+        arriving.push(field)
       }
     }
 
     // With the longest stay at the bottom, the free space tends to remain in one piece.
-    fields.sort_by(field => -values[field].last_used)
+    arriving.sort_by(field => -values[field].last_used)
     for output in step.outputs {
-      if output is :temp(_) { fields.push(position(message, output)) }
+      if output is :temp(_) { arriving.push(position(message, output)) }
     }
 
-    for field in fields {
-      size = message.size_of(values[field].id)
+    for value in arriving {
+      size = message.size_of(values[value].id)
       live += size
-      freed_after[values[field].last_used] += size
+      freed_after[values[value].last_used] += size
     }
 
-    arrivals.push(fields)
+    arrivals.push(arriving)
     peak = max(peak, live)
     live -= freed_after[turn]
   }
@@ -125,7 +125,10 @@ fn scratch_arrivals(
 
 // A working value that this turn has yet to write only changes its place, with nothing to copy.
 fn Value.put_in_scratch(edit self, offset: Size, turn: Int, edit actions: List<Action>) {
-  if @written_at < turn { actions.push(:save(@id, @current_place(), offset)) }
+  if @written_at < turn {
+    actions.push(:copy_to_scratch(@id, @current_place(), offset))
+  }
+
   @place = in_scratch(offset)
 }
 

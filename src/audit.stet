@@ -159,18 +159,18 @@ fn Memory.perform(edit self, message: Message, plan: Plan, at: Size) {
     rules.loses_no_input(message, plan.actions[..at], plan.actions[at])
   }
 
-  claim if succeeds and plan.actions[at] is :save(field, _, to) {
-    every address in to..to + rules.size_of(message, field) {
-      @scratch.get(address) == :byte_of(field, address - to)
+  claim if succeeds and plan.actions[at] is :copy_to_scratch(id, _, to) {
+    every address in to..to + rules.size_of(message, id) {
+      @scratch.get(address) == :byte_of(id, address - to)
     }
   }
 
   match plan.actions[at] {
-    :save(field, from, to) => {
-      size = message.size_of(field)
+    :copy_to_scratch(id, from, to) => {
+      size = message.size_of(id)
       if from.area is :scratch and from.offset < to < from.offset + size { fail Flaw.move_overlaps }
-      if not @has(message, from, field) { fail Flaw.input_lost }
-      write(edit @scratch, to, size, field)
+      if not @has(message, from, id) { fail Flaw.input_lost }
+      write(edit @scratch, to, size, id)
     }
     :run(index, sources, targets) => {
       step = message.steps[index]

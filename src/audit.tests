@@ -58,8 +58,13 @@ test "a move may overlap itself on the way down, but not on the way up" {
 test "nothing is read, saved or cleared outside the buffer or the scratch space" {
   [save, first, second, zero] = crossed_plan().actions else panic("it has four actions")
   wrong: List<List<Action>> = [
-    [:save(:request(0), in_buffer(5), 0), first, second, zero],
-    [:save(:request(0), in_buffer(0), 1), first, :run(0, [in_scratch(1)], [in_buffer(3)]), zero],
+    [:copy_to_scratch(:request(0), in_buffer(5), 0), first, second, zero],
+    [
+      :copy_to_scratch(:request(0), in_buffer(0), 1),
+      first,
+      :run(0, [in_scratch(1)], [in_buffer(3)]),
+      zero,
+    ],
     [save, :run(1, [in_buffer(4)], [in_buffer(0)]), second, zero],
     [save, first, :run(0, [in_scratch(1)], [in_buffer(3)]), zero],
     [save, first, second, zero, :zero(in_buffer(7), 1)],
@@ -123,7 +128,7 @@ test "scratch has to be wiped whole, once the working values are finished" {
     ([first, second, seal, :zero(in_scratch(0), 4)], :temp_exposed),
     ([first, second, seal, :zero(in_scratch(0), 6)], :out_of_bounds),
     ([first, second, wipe, seal], :input_lost),
-    ([:save(:temp(0), in_scratch(2), 0), first, second, seal, wipe], :input_lost),
+    ([:copy_to_scratch(:temp(0), in_scratch(2), 0), first, second, seal, wipe], :input_lost),
   ]
   (actions, expected) = with_actions[each(0..5)]
   expect check(ladder(), Plan { ..ladder_plan(), actions }) fails flaw and flaw == expected
@@ -141,7 +146,7 @@ test "a secret has to be wiped whole after its last reader, before any other wor
   wrong: List<List<Action>> = [
     [other, verify],
     [verify, other, clear],
-    [verify, :save(:request(1), in_buffer(2), 0), clear, other],
+    [verify, :copy_to_scratch(:request(1), in_buffer(2), 0), clear, other],
     [verify, :zero(in_buffer(0), 1), other],
     [verify, :zero(in_buffer(1), 1), other],
   ]

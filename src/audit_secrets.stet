@@ -28,7 +28,7 @@ fn check_wipes(message: Message, plan: Plan) {
 
     memory.check_room(message, plan, at)
     memory.perform(message, plan, at)
-    if action is :save(:request(field), _, to) { copies[field].push(to) }
+    if action is :copy_to_scratch(:request(field), _, to) { copies[field].push(to) }
     proof all_stay_gone(message, plan.actions[..at + 1], due[..checked])
   }
 

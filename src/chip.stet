@@ -105,7 +105,7 @@ pub spec fn in_one_buffer(message: Message, code: Code, start: Chip, done: [Acti
   last = done.last() else return start
   chip = in_one_buffer(message, code, start, done[..done.size - 1])
   match last {
-    :save(field, from, to) => copied(chip, from, to, rules.size_of(message, field))
+    :copy_to_scratch(id, from, to) => copied(chip, from, to, rules.size_of(message, id))
     :run(index, sources, targets) => {
       step = message.steps.get(index) else return chip
       inputs = inputs_seen(message, code, chip, step, sources, targets)

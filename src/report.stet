@@ -39,10 +39,10 @@ fn add_layout(edit out: Text, message: Message, plan: Plan) {
 
 fn action_text(message: Message, action: Action) -> Text {
   match action {
-    :save(field, from, to) => {
-      size = message.size_of(field)
+    :copy_to_scratch(id, from, to) => {
+      size = message.size_of(id)
       verb = if from.area is :buffer { "save" } else { "move" }
-      "{verb} {message.name_of(field)}: {span(from, size)} -> {span(in_scratch(to), size)}"
+      "{verb} {message.name_of(id)}: {span(from, size)} -> {span(in_scratch(to), size)}"
     }
     :run(index, sources, targets) => {
       step = message.steps[index]

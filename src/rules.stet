@@ -62,8 +62,8 @@ pub spec fn waits_its_turn(message: Message, done: [Action], action: Action) -> 
 // All that the action reads or writes is in the chip's buffer, or in the scratch that's reported.
 pub spec fn stays_inside(message: Message, plan: Plan, action: Action) -> Bool {
   match action {
-    :save(field, from, to) => {
-      size = size_of(message, field)
+    :copy_to_scratch(id, from, to) => {
+      size = size_of(message, id)
       size > 0 and is_inside(message, plan, from, size) and to + size <= plan.scratch_size
     }
     :run(index, sources, targets) => {
@@ -235,7 +235,8 @@ pub spec fn origin(message: Message, done: [Action], area: Area, address: Int) -
   last = done.last() else return if area is :buffer { :request(address) } else { :junk }
   before = done[..done.size - 1]
   match last {
-    :save(field, from, to) if area is :scratch and to <= address < to + size_of(message, field) => {
+    :copy_to_scratch(id, from, to)
+        if area is :scratch and to <= address < to + size_of(message, id) => {
       // A copy goes from the lowest byte up, so it may have replaced this byte's source already.
       source = from.offset + address - to
       if from.area is :scratch and to <= source < address {
@@ -300,7 +301,7 @@ pub spec fn unfilled_origin(message: Message, done: [Action], address: Int) -> O
   last = done.last() else return :junk
   before = done[..done.size - 1]
   match last {
-    :save(field, from, to) if to <= address < to + size_of(message, field) => {
+    :copy_to_scratch(id, from, to) if to <= address < to + size_of(message, id) => {
       source = from.offset + address - to
       if from.area is :buffer { return origin(message, before, :buffer, source) }
       unfilled_origin(message, if to <= source < address { done } else { before }, source)
@@ -338,7 +339,7 @@ proof fn filling_hides_no_secret(message: Message, actions: [Action], count: Int
 
   if count > 0 {
     filling_hides_no_secret(message, actions, count - 1, address)
-    if actions[count - 1] is :save(_, from, to) {
+    if actions[count - 1] is :copy_to_scratch(_, from, to) {
       source = from.offset + address - to
       filling_hides_no_secret(message, actions, count - 1, source)
       if to <= source < address { filling_hides_no_secret(message, actions, count, source) }

@@ -22,7 +22,7 @@ pub fn crossed_plan() -> Plan {
     reply_size: 7,
     scratch_size: 3,
     actions: [
-      :save(:request(0), in_buffer(0), 0),
+      :copy_to_scratch(:request(0), in_buffer(0), 0),
       :run(1, [in_buffer(3)], [in_buffer(0)]),
       :run(0, [in_scratch(0)], [in_buffer(3)]),
       :zero(in_buffer(2), 1),
@@ -39,8 +39,8 @@ pub fn moving_plan(from: Size, to: Size) -> Plan {
     reply_size: 3,
     scratch_size: max(from, to) + 3,
     actions: [
-      :save(:request(0), in_buffer(0), from),
-      :save(:request(0), in_scratch(from), to),
+      :copy_to_scratch(:request(0), in_buffer(0), from),
+      :copy_to_scratch(:request(0), in_scratch(from), to),
       :run(0, [in_scratch(to)], [in_buffer(0)]),
     ],
   }

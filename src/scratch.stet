@@ -1,29 +1,30 @@
-// Hands out scratch space. When the free bytes are scattered, it slides what's there together, so
+// Hands out scratch space. When the free bytes are scattered, it moves what's there together, so
 // that the chip never needs more scratch than the most that's in it at one time.
 
-pub data Slot { field: Size, offset: Size, size: Size }
-pub data Slide { field: Size, from: Size, to: Size }
+// `value` is the caller's number for a saved field or a working value.
+pub data Slot { value: Size, offset: Size, size: Size }
+pub data Move { value: Size, from: Size, to: Size }
 
 // The slots are in order of offset.
 pub type Scratch { capacity: Size, used: Size = 0, slots: List<Slot> = [] }
 
 pub fn Scratch.new(capacity: Size) -> Scratch { Scratch { capacity } }
 
-// Returns the field's offset, and the slides that have to be made first, in order.
-pub fn Scratch.allocate(edit self, field: Size, size: Size) -> (Size, List<Slide>) {
+// Returns the value's offset, and the moves that have to be made first, in order.
+pub fn Scratch.allocate(edit self, value: Size, size: Size) -> (Size, List<Move>) {
   require size > 0, @used + size <= @capacity
 
   (first, past) = @cheapest_run(size)
-  var offset = @end_before(first), slides = List<Slide>()
+  var offset = @end_before(first), moves = List<Move>()
   for edit slot in @slots[first..past] {
-    slides.push(Slide { field: slot.field, from: slot.offset, to: offset })
+    moves.push(Move { value: slot.value, from: slot.offset, to: offset })
     slot.offset = offset
     offset += slot.size
   }
 
-  @slots.insert(past, Slot { field, offset, size })
+  @slots.insert(past, Slot { value, offset, size })
   @used += size
-  (offset, slides)
+  (offset, moves)
 }
 
 pub fn Scratch.free(edit self, offset: Size) {
@@ -31,7 +32,7 @@ pub fn Scratch.free(edit self, offset: Size) {
   @used -= slot.size
 }
 
-// Returns the run of slots with the fewest bytes that opens a large enough gap by sliding down. The
+// Returns the run of slots with the fewest bytes that opens a large enough gap by moving down. The
 // run is empty if there's such a gap already.
 fn Scratch.cheapest_run(self, size: Size) -> (Int, Int) {
   count = @slots.size

@@ -1,6 +1,6 @@
 fn holding(capacity: Size, sizes: [Size]) -> Scratch {
   var scratch = Scratch.new(capacity)
-  for field, size in sizes { _ = scratch.allocate(field, size) }
+  for value, size in sizes { _ = scratch.allocate(value, size) }
   scratch
 }
 
@@ -10,32 +10,32 @@ test "a gap that's large enough is reused" {
   expect scratch.allocate(9, 3) == (2, [])
 }
 
-test "it slides as few bytes as it can" {
+test "it moves as few bytes as it can" {
   var scratch = holding(9, [1, 5, 1, 1, 1])
   for offset in [0, 6, 8] { scratch.free(offset) }
-  expect scratch.allocate(9, 2) == (7, [Slide { field: 3, from: 7, to: 6 }])
+  expect scratch.allocate(9, 2) == (7, [Move { value: 3, from: 7, to: 6 }])
 }
 
 type Small = Int where 1 <= it <= 5
 type Change = allocate(Small) | free(u8)
 
-test "every field keeps its bytes, and whatever adds up fits" (changes: List<Change>) {
+test "every value keeps its bytes, and whatever adds up fits" (changes: List<Change>) {
   var scratch = Scratch.new(12), memory = [-1; 12]
-  for field, change in changes {
+  for value, change in changes {
     match change {
       :allocate(size) if scratch.used + size <= 12 => {
-        (offset, slides) = scratch.allocate(field, size)
-        for slide in slides {
-          expect slide.to < slide.from
-          slot = scratch.slots.first_where(each => each.field == slide.field) else panic("saved")
-          for at in 0..slot.size { memory[slide.to + at] = memory[slide.from + at] }
+        (offset, moves) = scratch.allocate(value, size)
+        for move in moves {
+          expect move.to < move.from
+          slot = scratch.slots.first_where(each => each.value == move.value) else panic("saved")
+          for at in 0..slot.size { memory[move.to + at] = memory[move.from + at] }
         }
 
-        memory[offset..offset + size].fill(field)
+        memory[offset..offset + size].fill(value)
 
-        // No stray copy is left of a field that slid.
+        // No stray copy is left of a value that moved.
         for slot in scratch.slots {
-          expect memory.count(owner => owner == slot.field) == slot.size
+          expect memory.count(owner => owner == slot.value) == slot.size
         }
       }
       :free(pick) if scratch.used > 0 => {
@@ -45,7 +45,7 @@ test "every field keeps its bytes, and whatever adds up fits" (changes: List<Cha
     }
 
     for slot in scratch.slots {
-      expect memory[slot.offset..slot.offset + slot.size].all(owner => owner == slot.field)
+      expect memory[slot.offset..slot.offset + slot.size].all(owner => owner == slot.value)
     }
   }
 }

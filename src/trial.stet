@@ -56,7 +56,7 @@ fn in_one_buffer(message: Message, plan: Plan, request: [u8]) -> List<u8> {
   for action in plan.actions {
     match action {
       // This copies as the chip does, so a move that goes up over itself spoils the field.
-      :save(field, from, to) => for at in 0..message.size_of(field) {
+      :copy_to_scratch(id, from, to) => for at in 0..message.size_of(id) {
         source = from.offset + at
         scratch[to + at] = if from.area is :buffer { buffer[source] } else { scratch[source] }
       }

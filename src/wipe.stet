@@ -76,7 +76,7 @@ spec fn end_with_reads(message: Message, actions: [Action], counts: [Size]) -> B
 fn wipe_of_move(message: Message, action: Action) -> Action? {
   claim if result is some(zero) { zero is :zero(_, _) }
 
-  :save(:request(index), from, to) = action else return none
+  :copy_to_scratch(:request(index), from, to) = action else return none
   field = message.request[index]
   if not field.is_secret or from.area is :buffer { return none }
 
@@ -95,7 +95,7 @@ fn Traces.new(message: Message, plan: Plan) -> Traces {
 fn Traces.follow(edit self, message: Message, action: Action) {
   match action {
     // Only the latest copy counts, since each move wipes the one before.
-    :save(id, _, to) => if id is :request(field) { @copies[field] = to }
+    :copy_to_scratch(id, _, to) => if id is :request(field) { @copies[field] = to }
     :run(step, _, targets) => for at, target in targets {
       size = message.size_of(message.steps[step].outputs[at])
       if target.area is :buffer { @is_overwritten[target.offset..][..size].fill(true) }

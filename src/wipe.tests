@@ -59,7 +59,7 @@ test "a secret that's been moved is wiped where it was at once, and where it is 
     step s: -> below; step t: below -> x above; step u: -> key; step v: pin ->; step w: key ->
     """)
   expect work(message, [0])[3..] == [
-    :save(:request(0), in_scratch(2), 0),
+    :copy_to_scratch(:request(0), in_scratch(2), 0),
     :zero(in_scratch(3), 2),
     :run(2, [], [in_scratch(3)]),
     :run(3, [in_scratch(0)], []),

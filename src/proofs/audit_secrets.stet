@@ -43,7 +43,7 @@ proof fn all_stay_gone(message: Message, done: [Action], due: [List<Size>]) {
   }
 }
 
-// No action brings back a field that's gone, since a save only copies what's there.
+// No action brings back a field that's gone, since a save or a move only copies what's there.
 proof fn stays_gone(message: Message, done: [Action], field: RequestField, address: Int) {
   require done.size > 0
   decreases max(address, 0)
@@ -52,7 +52,7 @@ proof fn stays_gone(message: Message, done: [Action], field: RequestField, addre
       and not rules.is_part_of(rules.origin(message, done, :scratch, address), field)
   }
 
-  if done.last() is some(:save(_, from, to)) and from.offset < to <= address {
+  if done.last() is some(:copy_to_scratch(_, from, to)) and from.offset < to <= address {
     stays_gone(message, done, field, from.offset + address - to)
   }
 }

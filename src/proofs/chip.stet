@@ -61,9 +61,9 @@ proof fn one_buffer_agrees(message: Message, plan: Plan, code: Code, start: Chip
     earlier = plan.actions[..count - 1]
     before = in_one_buffer(message, code, start, earlier)
     match plan.actions[count - 1] {
-      :save(field, from, to) => {
-        size = rules.size_of(message, field)
-        copy_agrees(message, code, start.buffer, done, before, field, from, to, size)
+      :copy_to_scratch(id, from, to) => {
+        size = rules.size_of(message, id)
+        copy_agrees(message, code, start.buffer, done, before, id, from, to, size)
       }
       :run(index, sources, targets) => {
         sees_same_inputs(
@@ -76,20 +76,20 @@ proof fn one_buffer_agrees(message: Message, plan: Plan, code: Code, start: Chip
   }
 }
 
-// Partway through a save, the bytes that are copied have their new origins, and the rest their old.
+// Partway through a copy, the bytes that are copied have their new origins, and the rest their old.
 proof fn copy_agrees(
   message: Message,
   code: Code,
   request: [u8],
   done: [Action],
   chip: Chip,
-  field: FieldId,
+  id: FieldId,
   from: Place,
   to: Size,
   count: Int,
 ) {
-  require done.last() == :save(field, from, to)
-  require 0 <= count <= rules.size_of(message, field)
+  require done.last() == :copy_to_scratch(id, from, to)
+  require 0 <= count <= rules.size_of(message, id)
   require to + count <= chip.scratch.size, from.offset + count <= area_of(chip, from.area).size
 
   spec earlier = done[..done.size - 1]
@@ -106,7 +106,7 @@ proof fn copy_agrees(
   }
 
   if count > 0 {
-    copy_agrees(message, code, request, done, chip, field, from, to, count - 1)
+    copy_agrees(message, code, request, done, chip, id, from, to, count - 1)
   }
 }
 
