@@ -1,5 +1,6 @@
-// Follows a plan once more, to see that each secret is gone as soon as it's been used. Searching
-// all of memory for each would take too long, so it looks everywhere that the secret has been.
+// Follows a plan once more, to see that no working value is put over a secret, and that each secret
+// is gone as soon as it's been used. Searching all of memory for each secret would take too long,
+// so it looks everywhere that the secret has been.
 part of audit
 
 fn check_wipes(message: Message, plan: Plan) {
@@ -56,6 +57,9 @@ fn may_be_secret(message: Message, content: Content) -> Bool {
   claim if not result { not rules.is_secret(message, meaning(message, content)) }
 
   :byte_of(:request(field), index) = content else return false
+
+  // An index outside this field would name a byte of another, which might be a secret. No label has
+  // such an index, but `Memory.follows` doesn't say so, and the proof needs this test in its place.
   message.request[field].is_secret or not (0 <= index < message.request[field].size)
 }
 
