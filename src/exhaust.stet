@@ -2,9 +2,10 @@
 // It places the free fields from left to right. Placing one never lowers the scratch that's needed,
 // so it abandons a partial layout as soon as no step order makes it good enough.
 import ./anneal { Solution }
+import ./bits { bit, max_members, pop_lowest }
 import ./graph { Graph }
 import ./message { Message }
-import ./ordering { OrderSearch, OutOfWork, bit, max_members, pop_lowest }
+import ./ordering { OrderSearch, OutOfWork }
 import ./packing { Hole }
 import ./schedule { Scheduler }
 

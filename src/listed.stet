@@ -1,9 +1,9 @@
 // Puts steps back in the order that they're listed, as far as that takes no more scratch. The
 // searches run a step as soon as it's free, whether or not that saves anything.
 import ./assemble
+import ./bits { bit, max_members, pop_lowest }
 import ./graph { Graph }
 import ./message { Message }
-import ./ordering { bit, max_members, pop_lowest }
 
 // When a request field or a working value is in scratch. Each of these is a set of steps.
 data Stay {

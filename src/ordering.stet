@@ -1,10 +1,9 @@
 // Decides exactly whether some step order stays within a scratch limit. Sets of steps and of
 // request fields are bit masks, so it takes at most 64 of each.
+import ./bits { bit, max_members, pop_lowest }
 import ./dead_ends { DeadEnds }
 import ./graph { Graph }
 import ./message { Message }
-
-pub const max_members = 64
 
 // What's in scratch depends only on which steps have run, and not on their order. So the search
 // visits each set of steps at most once.
@@ -155,14 +154,4 @@ fn OrderSearch.bytes_in(self, fields: u64) -> Int {
   var total = 0, left = fields
   while left != 0 { total += @sizes[pop_lowest(edit left)] }
   total
-}
-
-pub inline fn bit(index: Int) -> u64 { u64(1) << index }
-
-pub inline fn pop_lowest(edit members: u64) -> Int {
-  require members != 0
-
-  lowest = members.trailing_zeros()
-  members &= members - 1
-  lowest
 }
