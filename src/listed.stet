@@ -4,16 +4,13 @@ import ./assemble
 import ./bits { bit, max_members, pop_lowest }
 import ./graph { Graph }
 import ./message { Message }
+import ./stay { Stay }
 
-// When a request field or a working value is in scratch. Each of these is a set of steps.
-data Stay {
-  starters: u64 = 0,  // Their results go over the field, or they write the working value.
-  users: u64 = 0,     // They read or write it.
-  clashes: u64 = 0,   // They need it in scratch even if no later step does.
-}
+// The steps that are done, and the bytes that they've left in scratch for the others.
+data Progress { done: u64 = 0, bytes_held: Int = 0 }
 
-// The steps that are done once this one is, and the bytes in scratch during it and after it.
-data Turn { step: Size, done: u64, during: Int, after: Int }
+// A step's place in an order, with the bytes that are in scratch while it runs.
+data Turn { step: Size, start: Progress, bytes_used: Int }
 
 // `order` needs `scratch` bytes. Returns the new order and its scratch, which is never more.
 pub fn restore_order(
@@ -34,66 +31,50 @@ pub fn restore_order(
 
 // A bubble sort that skips any swap that would raise the scratch. A step only needs steps that are
 // listed above it, so no swap breaks a wait.
-fn swap_neighbors(stays: [List<(Stay, Int)>], order: [Size]) -> (List<Size>, Int) {
-  var turns: List<Turn> = [Turn { step: 0, done: 0, during: 0, after: 0 }]
-  for at, step in order { turns.push(turns[at].then(step, stays)) }
+fn swap_neighbors(stays: [List<Stay>], order: [Size]) -> (List<Size>, Int) {
+  var progress = Progress {}, turns = List<Turn>()
+  for step in order { turns.push(progress.run(step, stays)) }
 
   var has_swapped = true
   while has_swapped {
     has_swapped = false
-    for at in 2..turns.size {
+    for at in 1..turns.size {
       if turns[at - 1].step < turns[at].step { continue }
-      first = turns[at - 2].then(turns[at].step, stays)
-      second = first.then(turns[at - 1].step, stays)
-      if max(first.during, second.during) > peak(turns) { continue }
+
+      // The same steps are done after the pair either way, so no other turn changes.
+      var swapped = copy turns[at - 1].start
+      first = swapped.run(turns[at].step, stays)
+      second = swapped.run(turns[at - 1].step, stays)
+      if max(first.bytes_used, second.bytes_used) > peak(turns) { continue }
       (turns[at - 1], turns[at]) = (first, second)
       has_swapped = true
     }
   }
 
-  (turns[1..].map(turn => turn.step), peak(turns))
+  (turns.map(turn => turn.step), peak(turns))
 }
 
-fn peak(turns: [Turn]) -> Int { turns.map(turn => turn.during).max() else 0 }
+fn peak(turns: [Turn]) -> Int { turns.map(turn => turn.bytes_used).max() else 0 }
 
-// Returns the turn in which the step runs next.
-fn Turn.then(self, step: Size, stays: [List<(Stay, Int)>]) -> Turn {
-  var next = Turn { step, done: @done | bit(step), during: @after, after: @after }
-  for (stay, bytes) in stays[step] {
-    (was_held, is_held) = (stay.lasts_past(@done), stay.lasts_past(next.done))
-    if not was_held and (is_held or stay.clashes & bit(step) != 0) { next.during += bytes }
-    next.after += (Int(is_held) - Int(was_held)) * bytes
+// Runs the step next, and returns its turn.
+fn Progress.run(edit self, step: Size, stays: [List<Stay>]) -> Turn {
+  var turn = Turn { step, start: self, bytes_used: @bytes_held }
+  @done |= bit(step)
+  for each in stays[step] {
+    (was_held, is_held) = (each.lasts_past(turn.start.done), each.lasts_past(@done))
+    if not was_held and (is_held or each.clashes & bit(step) != 0) { turn.bytes_used += each.bytes }
+    @bytes_held += (Int(is_held) - Int(was_held)) * each.bytes
   }
 
-  next
+  turn
 }
 
-fn Stay.lasts_past(self, done: u64) -> Bool { @starters & done != 0 and @users & ~done != 0 }
-
-// Returns the stays that each step can start or end, with their sizes. Values that stay alike count
-// as one, so a swap is quick to try, however many there are.
-fn stays_by_step(message: Message, graph: Graph, offsets: [Size]) -> List<List<(Stay, Int)>> {
-  var fields = List.filled(message.request.size, Stay {})
-  var temps = graph.temp_writers.map(step => Stay { starters: bit(step), clashes: bit(step) })
-  for step, node in graph.nodes {
-    for field in node.reads { fields[field].users |= bit(step) }
-    for temp in node.temps { temps[temp].users |= bit(step) }
-  }
-
-  for result, step in graph.writers {
-    (first, past) = message.request_under(offsets[result], message.reply[result].size)
-    for edit stay in fields[first..past] {
-      stay.starters |= bit(step)
-      if not message.steps[step].reads_first { stay.clashes |= stay.users & bit(step) }
-    }
-  }
-
-  var sizes = Map<Stay, Int>(), stays = List.filled(message.steps.size, List<(Stay, Int)>())
-  for index, stay in fields { sizes.get_or_insert(stay, 0) += message.request[index].size }
-  for index, stay in temps { sizes.get_or_insert(stay, 0) += message.temps[index].size }
-  for stay, bytes in sizes {
-    var steps = stay.starters | stay.users
-    while steps != 0 { stays[pop_lowest(edit steps)].push((stay, bytes)) }
+// Returns the stays that each step can start or end.
+fn stays_by_step(message: Message, graph: Graph, offsets: [Size]) -> List<List<Stay>> {
+  var stays = List.filled(message.steps.size, List<Stay>())
+  for each in stay.of_request(message, graph, offsets) + stay.of_temps(message, graph) {
+    var steps = each.starters | each.users
+    while steps != 0 { stays[pop_lowest(edit steps)].push(each) }
   }
 
   stays

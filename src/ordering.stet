@@ -4,6 +4,7 @@ import ./bits { bit, max_members, pop_lowest }
 import ./dead_ends { DeadEnds }
 import ./graph { Graph }
 import ./message { Message }
+import ./stay { Stay }
 
 // What's in scratch depends only on which steps have run, and not on their order. So the search
 // visits each set of steps at most once.
@@ -19,16 +20,12 @@ pub type OrderSearch {
   needs: [u64; max_members] = [0; max_members],
   sizes: [Int; max_members] = [0; max_members],
   temp_bytes: [Int; max_members] = [0; max_members],  // what each step writes
-  lifetimes: List<Lifetime> = [],
+  temp_stays: List<Stay>,
   floor: Int,
   dead_ends: DeadEnds<u64> = DeadEnds.new(state_bytes: 8),
 }
 
 pub data OutOfWork {}
-
-// All the working values that the same steps write and read, as one. So a message with few steps is
-// quick to search, however many working values it has.
-data Lifetime { writer: u64, users: u64, bytes: Int }
 
 // The request fields that have at least one reader left, and those that have at least two.
 data Demand { once: u64, twice: u64 }
@@ -36,7 +33,12 @@ data Demand { once: u64, twice: u64 }
 pub fn OrderSearch.new(message: Message, graph: Graph, budget: Int) -> OrderSearch {
   require message.steps.size <= max_members, message.request.size <= max_members
 
-  var search = OrderSearch { work_left: budget, floor: message.scratch_floor() }
+  var search = OrderSearch {
+    work_left: budget,
+    temp_stays: stay.of_temps(message, graph),
+    floor: message.scratch_floor(),
+  }
+
   for index, field in message.request { search.sizes[index] = field.size }
   for step, node in graph.nodes {
     search.all_steps |= bit(step)
@@ -47,21 +49,7 @@ pub fn OrderSearch.new(message: Message, graph: Graph, budget: Int) -> OrderSear
     search.temp_bytes[step] = node.temp_bytes
   }
 
-  search.lifetimes = temp_lifetimes(message, graph)
   search
-}
-
-fn temp_lifetimes(message: Message, graph: Graph) -> List<Lifetime> {
-  var users = List.filled(message.temps.size, u64(0)), sizes = Map<(u64, u64), Int>()
-  for step, node in graph.nodes {
-    for temp in node.temps { users[temp] |= bit(step) }
-  }
-
-  for index, temp in message.temps {
-    sizes.get_or_insert((bit(graph.temp_writers[index]), users[index]), 0) += temp.size
-  }
-
-  sizes.map((steps, bytes) => Lifetime { writer: steps.0, users: steps.1, bytes })
 }
 
 // If it returns true, `order` has an order that needs at most `limit` bytes of scratch.
@@ -83,7 +71,7 @@ fn OrderSearch.finish(edit self, steps: u64, already_overwritten: u64, limit: In
   if not @dead_ends.add(left) { return false }
 
   steps_run = @order.size
-  @spend(@lifetimes.size)
+  @spend(@temp_stays.size)
   in_scratch = @bytes_in(overwritten & demand.once) + @temp_bytes_held(left)
   var candidates = left
   while candidates != 0 {
@@ -143,11 +131,7 @@ fn OrderSearch.demand_of(self, steps: u64) -> Demand {
 
 // Returns the size of the working values that have been written, and that some step left will read.
 fn OrderSearch.temp_bytes_held(self, left: u64) -> Int {
-  @lifetimes.sum(each => if each.writer & left == 0 and each.users & left != 0 {
-    each.bytes
-  } else {
-    0
-  })
+  @temp_stays.sum(each => if each.lasts_past(~left) { each.bytes } else { 0 })
 }
 
 fn OrderSearch.bytes_in(self, fields: u64) -> Int {
