@@ -6,6 +6,7 @@ import ./layout { Layout }
 import ./message { Message }
 import ./packing { Hole }
 import ./schedule { Scheduler, Score }
+import ./solution { Cost, Solution }
 
 // Several short rounds escape a bad start more often than one long round does.
 const round_count = 4
@@ -16,31 +17,25 @@ const saved_weight = 0.3
 const reply_weight = 0.03
 const last_temperature = 0.01
 
-pub data Solution { offsets: List<Size>, order: List<Size>, score: Score }
-
 type State { layout: Layout, priority: List<Size>, score: Score }
 
-// `offsets` is any layout that fits, and `budget` limits the work.
+// Returns the solution with the best score, and that score. `offsets` is any layout that fits, and
+// `budget` limits the work.
 pub fn search(
   message: Message,
   graph: Graph,
   holes: [Hole],
   take offsets: List<Size>,
   budget: Int,
-) -> Solution {
+) -> (Solution, Score) {
   var scheduler = Scheduler.new(message), rng = random.new(0)
-  priority = List<Size>.filled_by(message.steps.size, step => step)
+  priority = message.listed_order()
   score = scheduler.run(message, graph, offsets, priority)
-  var best = Solution { offsets, order: scheduler.order, score }
+  var best = Solution { offsets, order: scheduler.order, cost: score.cost }, best_score = score
   var current = State { layout: Layout.new(message, holes, offsets), priority, score }
   var proposal = copy current
 
-  ideal = Score {
-    scratch: message.scratch_floor(),
-    reply_size: message.shortest_reply(),
-    bytes_saved: 0,
-  }
-
+  ideal = Score { cost: Cost.ideal(message), bytes_saved: 0 }
   round_length = budget / (round_count * work_per_try(message))
   movable_bytes = message.request_size() + message.temps.sum(temp => Int(temp.size))
   first_temperature =
@@ -49,14 +44,15 @@ pub fn search(
   for _ in 0..round_count {
     var temperature = first_temperature
     for _ in 0..round_length {
-      if best.score == ideal { return best }
+      if best_score == ideal { return (best, best_score) }
       temperature *= cooling
       proposal.copy_from(current)
       if not proposal.perturb(message, graph, holes, edit rng) { continue }
       proposal.layout.write_offsets(edit offsets)
       proposal.score = scheduler.run(message, graph, offsets, proposal.priority)
-      if proposal.score < best.score {
-        best = Solution { offsets, order: scheduler.order, score: proposal.score }
+      if proposal.score < best_score {
+        best = Solution { offsets, order: scheduler.order, cost: proposal.score.cost }
+        best_score = proposal.score
       }
 
       rise = energy(proposal.score) - energy(current.score)
@@ -66,7 +62,7 @@ pub fn search(
     }
   }
 
-  best
+  (best, best_score)
 }
 
 fn work_per_try(message: Message) -> Int {
@@ -75,7 +71,8 @@ fn work_per_try(message: Message) -> Int {
 }
 
 fn energy(score: Score) -> F64 {
-  F64(score.scratch) + saved_weight * F64(score.bytes_saved) + reply_weight * F64(score.reply_size)
+  Cost { scratch, reply_size } = score.cost
+  F64(scratch) + saved_weight * F64(score.bytes_saved) + reply_weight * F64(reply_size)
 }
 
 fn State.copy_from(edit self, other: State) {
@@ -87,7 +84,7 @@ fn State.copy_from(edit self, other: State) {
 // Makes a random change, and returns false if the fields no longer fit.
 fn State.perturb(edit self, message: Message, graph: Graph, holes: [Hole], edit rng: Rng) -> Bool {
   count = @layout.free_count()
-  if count == 0 or (@score.scratch > 0 and rng.below(5) == 0) {
+  if count == 0 or (@score.cost.scratch > 0 and rng.below(5) == 0) {
     @reprioritize(graph, edit rng)
     return true
   }
@@ -106,8 +103,8 @@ fn State.perturb(edit self, message: Message, graph: Graph, holes: [Hole], edit 
 
   limit = match rng.below(4) {
     0 => Int(message.max_reply)
-    1 => @score.reply_size - 1
-    else => @score.reply_size
+    1 => @score.cost.reply_size - 1
+    else => @score.cost.reply_size
   }
 
   @layout.settle(holes, limit)

@@ -5,11 +5,17 @@ import ./samples { crossed, message_from, random_message, solvable_message }
 
 fn improve(message: Message, budget: Int) -> Solution {
   holes = packing.holes(message)
-  search(message, Graph.new(message), holes, packing.first_offsets(message, holes, budget), budget)
+  search(
+    message,
+    Graph.new(message),
+    holes,
+    packing.first_offsets(message, holes, budget),
+    budget,
+  ).0
 }
 
 test "it finds the order that saves the smaller field" {
-  expect improve(crossed(), 1000).score.scratch == 3
+  expect improve(crossed(), 1000).cost.scratch == 3
 }
 
 test "it leaves a gap if that avoids a save, but no larger than it has to be" {
@@ -18,13 +24,13 @@ test "it leaves a gap if that avoids a save, but no larger than it has to be" {
 }
 
 test "it finds a hidden plan with no scratch" {
-  expect improve(solvable_message(each(1, 2, 3), 10), 2_000_000).score.scratch == 0
+  expect improve(solvable_message(each(1, 2, 3), 10), 2_000_000).cost.scratch == 0
 }
 
-test "its score is that of a safe plan" (seed: u64) {
+test "its cost is that of a safe plan" (seed: u64) {
   message = each(random_message(seed, 12, 6), samples.working_message(seed, 12, 20))
   solution = improve(message, 10_000) catch _ { return }
   plan = assemble.plan(message, solution.offsets, solution.order)
   audit.check(message, plan)
-  expect (plan.scratch_size, plan.reply_size) == (solution.score.scratch, solution.score.reply_size)
+  expect (plan.scratch_size, plan.reply_size) == (solution.cost.scratch, solution.cost.reply_size)
 }

@@ -1,5 +1,6 @@
 // Turns a choice of offsets and a step order into a plan, by adding the saves that they need and
 // finding room for the working values.
+// Its count of scratch has to agree with three others, which `solution.Cost` lists.
 import ./message { FieldId, Message }
 import ./plan { Action, Place, Plan, in_buffer, in_scratch }
 import ./scratch { Scratch }

@@ -1,13 +1,13 @@
 // Looks for a plan that beats a given one, by branch and bound over every layout that could matter.
 // It places the free fields from left to right. Placing one never lowers the scratch that's needed,
 // so it abandons a partial layout as soon as no step order makes it good enough.
-import ./anneal { Solution }
 import ./bits { bit, max_members, pop_lowest }
 import ./graph { Graph }
 import ./message { Message }
 import ./ordering { OrderSearch, OutOfWork }
 import ./packing { Hole }
-import ./schedule { Scheduler }
+import ./schedule
+import ./solution { Solution }
 
 type Search {
   message: read Message,
@@ -22,17 +22,16 @@ type Search {
 // The free fields that are still to be placed, all of which go at `start` or later.
 data Rest { fields: u64, bytes: Int, start: Int }
 
-// Returns the best solution that it found. The flag is true if the search finished, so that no plan
-// has less scratch, or the same scratch and a shorter reply.
+// Returns the best solution that it found, which is marked as optimal if the search finished.
 pub fn search(
   message: Message,
   graph: Graph,
   holes: [Hole],
   take best: Solution,
   budget: Int,
-) -> (Solution, Bool) {
+) -> Solution {
   counts = [message.request.size, message.reply.size, message.steps.size]
-  if counts.any(count => count > max_members) { return (best, false) }
+  if counts.any(count => count > max_members) { return best }
 
   orders = OrderSearch.new(message, graph, budget)
   var state = Search { message, graph, holes, orders, offsets: best.offsets, best }
@@ -47,22 +46,20 @@ pub fn search(
     }
   }
 
-  state.complete(rest) catch OutOfWork(_) { return (state.best, false) }
-  (state.best, true)
+  state.complete(rest) catch OutOfWork(_) { return state.best }
+  Solution { ..state.best, is_optimal: true }
 }
 
 fn Search.complete(edit self, rest: Rest) {
   reply_size = @shortest_reply(rest) else return
-  while @orders.find(@best.score.scratch - Int(reply_size >= @best.score.reply_size)) {
+  while @orders.find(@best.cost.scratch - Int(reply_size >= @best.cost.reply_size)) {
     if rest.fields != 0 {
       var fields = rest.fields
       while fields != 0 { @place_next(pop_lowest(edit fields), rest) }
       return
     }
 
-    var scheduler = Scheduler.new(@message)
-    score = scheduler.run(@message, @graph, @offsets, @orders.order)
-    @best = Solution { offsets: @offsets, order: scheduler.order, score }
+    @best = schedule.solve(@message, @graph, @offsets, @orders.order)
   }
 }
 

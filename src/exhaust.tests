@@ -1,4 +1,3 @@
-import ./anneal
 import ./assemble
 import ./audit
 import ./model
@@ -6,33 +5,38 @@ import ./packing
 import ./samples { Shape, planted_message, random_message, solvable_message }
 
 // Starts from the first layout that fits, so that annealing can't hide a layout that's skipped.
-fn search_alone(message: Message, budget: Int) -> (Solution, Bool) {
+fn search_alone(message: Message, budget: Int) -> Solution {
   holes = packing.holes(message)
   graph = Graph.new(message)
-  first = anneal.search(message, graph, holes, packing.first_offsets(message, holes, 10_000), 0)
+  first = schedule.solve(
+    message,
+    graph,
+    packing.first_offsets(message, holes, 10_000),
+    message.listed_order(),
+  )
   search(message, graph, holes, first, budget)
 }
 
 test "it agrees with trying every offset and every order" (seed: u64) {
   message = random_message(seed, 4, 4)
   expected = model.best_sizes(message)
-  (best, is_finished) = search_alone(message, 10_000_000) catch problem {
+  best = search_alone(message, 10_000_000) catch problem {
     expect expected is none and problem is not :gave_up
     return
   }
 
   plan = assemble.plan(message, best.offsets, best.order)
   audit.check(message, plan)
-  expect is_finished and expected == (Int(plan.scratch_size), Int(plan.reply_size))
+  expect best.is_optimal and expected == (Int(plan.scratch_size), Int(plan.reply_size))
 }
 
 test "it finds a hidden plan with no scratch" {
-  (best, is_finished) = search_alone(solvable_message(each(1, 2, 3), 8), 10_000_000)
-  expect is_finished and best.score.scratch == 0
+  best = search_alone(solvable_message(each(1, 2, 3), 8), 10_000_000)
+  expect best.is_optimal and best.cost.scratch == 0
 }
 
 test "it says when it didn't finish, even at the size where its masks run out" {
-  expect not search_alone(solvable_message(1, each(8, 64, 65)), 100).1
+  expect not search_alone(solvable_message(1, each(8, 64, 65)), 100).is_optimal
 }
 
 // Random messages could all be too easy, or not fit, so this counts the ones that need scratch.
@@ -41,8 +45,8 @@ test "it agrees on a fixed run of messages, of which many need scratch" {
   for seed in 0..200 {
     message = random_message(u64(seed), 4, 4)
     expected = model.best_sizes(message) else continue
-    (best, is_finished) = search_alone(message, 10_000_000)
-    expect is_finished and expected == (best.score.scratch, best.score.reply_size)
+    best = search_alone(message, 10_000_000)
+    expect best.is_optimal and expected == (best.cost.scratch, best.cost.reply_size)
     with_scratch += Int(expected.0 > 0)
   }
 
@@ -51,9 +55,9 @@ test "it agrees on a fixed run of messages, of which many need scratch" {
 
 test "it agrees with the model on messages of 20 to 64 fields" (seed: u64) {
   message = planted_message(seed, each(samples.narrow_shapes)).message
-  (best, is_finished) = search_alone(message, 100_000_000)
-  expect is_finished
-  expect model.best_sizes_of_large(message) == (best.score.scratch, best.score.reply_size)
+  best = search_alone(message, 100_000_000)
+  expect best.is_optimal
+  expect model.best_sizes_of_large(message) == (best.cost.scratch, best.cost.reply_size)
 }
 
 // If the first layout were always the best, a search that stopped too soon would go unnoticed.
@@ -62,10 +66,10 @@ test "it agrees on a fixed run of large messages, most of which it has to improv
   var improved = 0
   for seed in 0..10 {
     message = planted_message(u64(seed), shape).message
-    (best, is_finished) = search_alone(message, 100_000_000)
-    expect is_finished
-    expect model.best_sizes_of_large(message) == (best.score.scratch, best.score.reply_size)
-    improved += Int(0 < best.score.scratch < search_alone(message, 0).0.score.scratch)
+    best = search_alone(message, 100_000_000)
+    expect best.is_optimal
+    expect model.best_sizes_of_large(message) == (best.cost.scratch, best.cost.reply_size)
+    improved += Int(0 < best.cost.scratch < search_alone(message, 0).cost.scratch)
   }
 
   expect improved >= 4
@@ -77,9 +81,9 @@ test "wherever its budget runs out, it doesn't say that it finished with the wro
   expected = model.best_sizes_of_large(message)
   var verdicts = Set<Bool>()
   for power in 0..24 {
-    (best, is_finished) = search_alone(message, 1 << power)
-    expect not is_finished or expected == (best.score.scratch, best.score.reply_size)
-    verdicts.add(is_finished)
+    best = search_alone(message, 1 << power)
+    expect not best.is_optimal or expected == (best.cost.scratch, best.cost.reply_size)
+    verdicts.add(best.is_optimal)
   }
 
   expect verdicts.size == 2
@@ -90,11 +94,11 @@ test "it agrees on a fixed run of messages with working values, checks and waits
   var improved = 0, above_floor = 0
   for seed in 0..200 {
     message = samples.working_message(u64(seed), 3, 8)
-    (best, is_finished) = search_alone(message, 10_000_000)
-    expect is_finished
-    expect model.best_sizes_of_large(message) == (best.score.scratch, best.score.reply_size)
-    improved += Int(best.score.scratch < search_alone(message, 0).0.score.scratch)
-    above_floor += Int(best.score.scratch > message.scratch_floor())
+    best = search_alone(message, 10_000_000)
+    expect best.is_optimal
+    expect model.best_sizes_of_large(message) == (best.cost.scratch, best.cost.reply_size)
+    improved += Int(best.cost.scratch < search_alone(message, 0).cost.scratch)
+    above_floor += Int(best.cost.scratch > message.scratch_floor())
   }
 
   expect improved >= 40 and above_floor >= 40

@@ -1,9 +1,11 @@
 // Puts steps back in the order that they're listed, as far as that takes no more scratch. The
 // searches run a step as soon as it's free, whether or not that saves anything.
+// Its count of scratch has to agree with three others, which `solution.Cost` lists.
 import ./assemble
 import ./bits { bit, max_members, pop_lowest }
 import ./graph { Graph }
 import ./message { Message }
+import ./solution { Cost, Solution }
 import ./stay { Stay }
 
 // The steps that are done, and the bytes that they've left in scratch for the others.
@@ -12,21 +14,20 @@ data Progress { done: u64 = 0, bytes_held: Int = 0 }
 // A step's place in an order, with the bytes that are in scratch while it runs.
 data Turn { step: Size, start: Progress, bytes_used: Int }
 
-// `order` needs `scratch` bytes. Returns the new order and its scratch, which is never more.
-pub fn restore_order(
-  message: Message,
-  graph: Graph,
-  offsets: [Size],
-  order: [Size],
-  scratch: Int,
-) -> (List<Size>, Int) {
-  if order.is_sorted() { return (order, scratch) }
+// The solution keeps its offsets, and its scratch can only go down.
+pub fn restore_order(message: Message, graph: Graph, take found: Solution) -> Solution {
+  if found.order.is_sorted() { return found }
 
-  as_listed = order.sorted()
-  listed_scratch = assemble.scratch_needed(message, offsets, as_listed)
-  if listed_scratch <= scratch { return (as_listed, listed_scratch) }
-  if order.size > max_members { return (order, scratch) }
-  swap_neighbors(stays_by_step(message, graph, offsets), order)
+  as_listed = message.listed_order()
+  listed_scratch = assemble.scratch_needed(message, found.offsets, as_listed)
+  if listed_scratch <= found.cost.scratch { return reordered(found, as_listed, listed_scratch) }
+  if found.order.size > max_members { return found }
+  (order, scratch) = swap_neighbors(stays_by_step(message, graph, found.offsets), found.order)
+  reordered(found, order, scratch)
+}
+
+fn reordered(take found: Solution, take order: List<Size>, scratch: Int) -> Solution {
+  Solution { ..found, order, cost: Cost { ..found.cost, scratch } }
 }
 
 // A bubble sort that skips any swap that would raise the scratch. A step only needs steps that are

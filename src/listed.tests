@@ -1,17 +1,16 @@
 import ./model
 import ./packing
 import ./samples { message_from, random_message, working_message }
-import ./schedule { Scheduler }
+import ./schedule
 
 test "it reports the new order's scratch, which is never more" (seed: u64) {
   message = each(random_message(seed, 12, 6), working_message(seed, 12, 20))
   offsets = packing.first_offsets(message, packing.holes(message), 1_000_000) catch _ { return }
   graph = Graph.new(message)
-  var scheduler = Scheduler.new(message)
-  score = scheduler.run(message, graph, offsets, List.filled_by(message.steps.size, step => step))
-  (order, scratch) = restore_order(message, graph, offsets, scheduler.order, score.scratch)
-  expect scratch <= score.scratch
-  expect scratch
+  found = schedule.solve(message, graph, offsets, message.listed_order())
+  Solution { order, cost, .. } = restore_order(message, graph, found)
+  expect cost.scratch <= found.cost.scratch
+  expect cost.scratch
     == model.scratch_for(message, offsets.map(offset => Int(offset)), order.map(step => Int(step)))
 }
 
@@ -22,6 +21,12 @@ test "a swap may lower the scratch, and the one that would raise it is skipped" 
     step early: -> a; step finish: a ->; step late: -> b; step use: b ->
     step answer: -> x; step log: track ->
     """)
-  expect restore_order(message, Graph.new(message), [0], [2, 0, 1, 3, 5, 4], 8)
-    == ([0, 1, 2, 3, 5, 4], 4)
+  found = Solution {
+    offsets: [0],
+    order: [2, 0, 1, 3, 5, 4],
+    cost: Cost { scratch: 8, reply_size: 1 },
+  }
+
+  expect restore_order(message, Graph.new(message), found)
+    == Solution { ..found, order: [0, 1, 2, 3, 5, 4], cost: Cost { scratch: 4, reply_size: 1 } }
 }

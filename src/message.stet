@@ -126,6 +126,8 @@ pub fn Message.request_size(self) -> Int {
   if @request.last() is some(field) { field.end() } else { 0 }
 }
 
+pub fn Message.listed_order(self) -> List<Size> { List<Size>.filled_by(@steps.size, step => step) }
+
 pub fn Message.has_secrets(self) -> Bool { @request.any(field => field.is_secret) }
 
 pub fn Message.name_of(self, id: FieldId) -> Str {

@@ -1,5 +1,6 @@
 // Decides exactly whether some step order stays within a scratch limit. Sets of steps and of
 // request fields are bit masks, so it takes at most 64 of each.
+// Its count of scratch has to agree with three others, which `solution.Cost` lists.
 import ./bits { bit, max_members, pop_lowest }
 import ./dead_ends { DeadEnds }
 import ./graph { Graph }

@@ -50,7 +50,7 @@ const wide_shapes: List<Shape> = [
 fn rival_scratch(planted: samples.Planted) -> Int {
   message = planted.message
   offsets = planted.offsets.map(offset => Size(offset))
-  rival = anneal.search(message, Graph.new(message), packing.holes(message), offsets, 1_000_000)
+  rival = anneal.search(message, Graph.new(message), packing.holes(message), offsets, 1_000_000).0
   order = rival.order.map(step => Int(step))
   min(
     model.scratch_for(message, planted.offsets, planted.order),
@@ -305,9 +305,11 @@ test "no effort above the default gives more scratch, or the same and a longer r
 // With 2 in place of the default effort, many more messages can be tried.
 fn expect_higher_effort_keeps_up(message: Message) {
   (usual, higher) = (choose(message, 2, usual_effort: 2), choose(message, 3, usual_effort: 2))
-  expect (higher.scratch, higher.reply_size) <= (usual.scratch, usual.reply_size)
-  if higher.reply_size > samples.field_bytes(message) {
-    expect choose(samples.forbidding_gaps(message), 3, usual_effort: 2).scratch > higher.scratch
+  expect (higher.cost.scratch, higher.cost.reply_size)
+    <= (usual.cost.scratch, usual.cost.reply_size)
+  if higher.cost.reply_size > samples.field_bytes(message) {
+    expect choose(samples.forbidding_gaps(message), 3, usual_effort: 2).cost.scratch
+      > higher.cost.scratch
   }
 }
 

@@ -1,11 +1,13 @@
 // Orders the steps for a given layout, in linear time. It runs every step that takes no new
 // scratch, and only when there's none does it make room for the first step left in a priority list.
 // Running such a step early never costs scratch, so some priority list gives the best order.
+// Its count of scratch has to agree with three others, which `solution.Cost` lists.
 import ./graph { Graph }
 import ./message { Message }
+import ./solution { Cost, Solution }
 
-// Lower is better, and the fields are in order of importance.
-pub data Score { scratch: Int, reply_size: Int, bytes_saved: Int }
+// Lower is better. The bytes saved only guide annealing, between layouts that cost the same.
+pub data Score { cost: Cost, bytes_saved: Int }
 
 pub Score is Ordered
 
@@ -33,6 +35,13 @@ pub type Scheduler {
   scratch_in_use: Int = 0,
 }
 
+// Orders the steps for one layout, and changes none of its offsets.
+pub fn solve(message: Message, graph: Graph, offsets: [Size], priority: [Size]) -> Solution {
+  var scheduler = Scheduler.new(message)
+  score = scheduler.run(message, graph, offsets, priority)
+  Solution { offsets, order: scheduler.order, cost: score.cost }
+}
+
 pub fn Scheduler.new(message: Message) -> Scheduler {
   Scheduler {
     fields: List.filled(message.request.size, FieldState {}),
@@ -50,20 +59,20 @@ pub fn Scheduler.run(
   priority: [Size],
 ) -> Score {
   @start(message, graph, offsets)
-  var score = Score { scratch: 0, reply_size: message.reply_size(offsets), bytes_saved: 0 }
+  var scratch = 0, bytes_saved = 0
   for step in priority {
     while @ready.pop() is some(next) {
       if not @steps[next].has_run { @run_step(message, graph, next) }
     }
 
     if @steps[step].has_run { continue }
-    score.bytes_saved += @save_for(message, step)
+    bytes_saved += @save_for(message, step)
     @scratch_in_use += graph.nodes[step].temp_bytes
-    score.scratch = max(score.scratch, @scratch_in_use)
+    scratch = max(scratch, @scratch_in_use)
     @run_step(message, graph, step)
   }
 
-  score
+  Score { cost: Cost { scratch, reply_size: message.reply_size(offsets) }, bytes_saved }
 }
 
 fn Scheduler.start(edit self, message: Message, graph: Graph, offsets: [Size]) {

@@ -15,21 +15,21 @@ test "a shift to the right runs backward, whatever the priority" {
     step s: a -> x; step t: b -> y; step u: c -> z
     """)
   expect schedule(message, [1, 2, 3], [0, 1, 2])
-    == (Score { scratch: 0, reply_size: 4, bytes_saved: 0 }, [2, 1, 0])
+    == (Score { cost: Cost { scratch: 0, reply_size: 4 }, bytes_saved: 0 }, [2, 1, 0])
 }
 
 test "the priority decides which field is saved" {
-  expect schedule(crossed(), [3, 0], [0, 1]).0.scratch == 4
-  expect schedule(crossed(), [3, 0], [1, 0]).0.scratch == 3
+  expect schedule(crossed(), [3, 0], [0, 1]).0.cost.scratch == 4
+  expect schedule(crossed(), [3, 0], [1, 0]).0.cost.scratch == 3
 }
 
 test "its score is that of a safe plan, and no worse than the priority order's" (seed: u64) {
   message = each(random_message(seed, 12, 6), samples.working_message(seed, 12, 20))
   offsets = packing.first_offsets(message, packing.holes(message), 1_000_000) catch _ { return }
-  listed = List<Size>.filled_by(message.steps.size, step => step)
+  listed = message.listed_order()
   (score, order) = schedule(message, offsets, listed)
   plan = assemble.plan(message, offsets, order)
   audit.check(message, plan)
-  expect score.scratch == plan.scratch_size
-  expect score.scratch <= assemble.plan(message, offsets, listed).scratch_size
+  expect score.cost.scratch == plan.scratch_size
+  expect score.cost.scratch <= assemble.plan(message, offsets, listed).scratch_size
 }

@@ -28,7 +28,7 @@ test "it gives a valid layout just when there is one" (seed: u64) {
   found = lay_out(message)
   expect (found is none) == (pack(message, holes, 1_000_000) is none)
   if found is some(layout) {
-    order = List<Size>.filled_by(message.steps.size, step => step)
+    order = message.listed_order()
     audit.check(message, assemble.plan(message, layout, order))
   }
 }

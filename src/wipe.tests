@@ -5,7 +5,7 @@ import ./trial
 
 // Returns the work for a layout, with the steps in the order that they're listed.
 fn work(message: Message, offsets: [Size]) -> List<Action> {
-  order = List<Size>.filled_by(message.steps.size, step => step)
+  order = message.listed_order()
   plan = with_wipes(message, assemble.plan(message, offsets, order))
   audit.check(message, plan)
   trial.check(message, plan)
