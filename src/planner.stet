@@ -48,26 +48,45 @@ pub fn plan_message(message: Message, effort: Effort) -> CheckedPlan {
   CheckedPlan { message, plan, is_least_scratch: plan.scratch_size == floor }
 }
 
-// A search that doesn't finish can do better with less effort, or with fewer layouts to try. So it
-// also has to beat one at the usual effort, and it only keeps its gaps if forbidding them does
-// worse. Tests pass a low `usual_effort` to save time.
+// A search that doesn't finish can do better with less effort, or with fewer layouts to try. So two
+// rules each call for more searches:
+// - The floor: a higher effort never does worse than the usual one.
+// - No needless gaps: a reply only has gaps if this would do worse with gaps forbidden.
+//
+// Up to four searches run, and `keep_better` picks the winner. Tests pass a low `usual_effort` to
+// save time.
 fn choose(message: Message, effort: Effort, usual_effort: Effort = default_effort) -> Solution {
   claim if fails packing.Problem(problem) { packing.is_real(message, problem) }
 
+  // 1. The search that was asked for.
   graph = Graph.new(message)
   var best = search(message, graph, effort)
-  if effort > usual_effort and not best.is_optimal {
-    usual = search_or_none(message, graph, usual_effort)
-    if usual is some(found) and (found.is_optimal or found.cost < best.cost) { best = found }
+  if best.is_optimal { return best }
 
-    // The usual effort would try this for its own plan, even if the best so far has no gaps.
-    if may_lose_gaps(message, best) or (usual is some(found) and may_lose_gaps(message, found)) {
-      try_without_gaps(edit best, message, graph, usual_effort)
-    }
+  // 2. The floor needs the usual effort's search.
+  has_floor = effort > usual_effort
+  usual = if has_floor { search_or_none(message, graph, usual_effort) } else { none }
+  keep_better(edit best, usual)
+
+  // 3. Either rule may need the usual effort's search without gaps. The usual effort would make it
+  // for its own plan, and this effort would make it as its floor if gaps were forbidden.
+  is_for_floor = usual is some(found) and may_lose_gaps(message, found)
+  is_for_gaps = has_floor and may_lose_gaps(message, best)
+  if is_for_floor or is_for_gaps {
+    keep_better(edit best, search_without_gaps(message, graph, usual_effort))
   }
 
-  if may_lose_gaps(message, best) { try_without_gaps(edit best, message, graph, effort) }
+  // 4. Gaps that are still there have to beat this effort's search without them.
+  if may_lose_gaps(message, best) {
+    keep_better(edit best, search_without_gaps(message, graph, effort))
+  }
+
   best
+}
+
+// The lower cost wins. A tie goes to the earlier result, unless the later is known to be optimal.
+fn keep_better(edit best: Solution, later: Solution?) {
+  if later is some(found) and (found.cost < best.cost or found.is_optimal) { best = found }
 }
 
 // It has gaps, and neither a pin nor a finished search shows that it needs them.
@@ -76,11 +95,11 @@ fn may_lose_gaps(message: Message, found: Solution) -> Bool {
   found.cost.reply_size > total and message.shortest_reply() == total and not found.is_optimal
 }
 
-fn try_without_gaps(edit best: Solution, message: Message, graph: Graph, effort: Effort) {
-  found = search_or_none(message.without_gaps(), graph, effort) else return
+fn search_without_gaps(message: Message, graph: Graph, effort: Effort) -> Solution? {
+  found = try search_or_none(message.without_gaps(), graph, effort)
 
   // Even if that search finished, gaps might still save scratch.
-  if found.cost < best.cost { best = Solution { ..found, is_optimal: false } }
+  Solution { ..found, is_optimal: false }
 }
 
 // For a message that already has a plan, so a failure here mustn't reach the user.
@@ -88,6 +107,8 @@ fn search_or_none(message: Message, graph: Graph, effort: Effort) -> Solution? {
   search(message, graph, effort) catch _ { none }
 }
 
+// One search anneals, looks exhaustively for something better, and then tries the in-place layout
+// if there may still be a better plan.
 fn search(message: Message, graph: Graph, effort: Effort) -> Solution {
   claim if fails packing.Problem(problem) { packing.is_real(message, problem) }
 
@@ -99,13 +120,14 @@ fn search(message: Message, graph: Graph, effort: Effort) -> Solution {
 
   good = good_solution(message, graph, holes, offsets, effort)
   exact = exhaust.search(message, graph, holes, good, effort * exhaustive_budget)
-  found = finish(message, graph, exact)
-  if found.is_optimal { return found }
+  var best = finish(message, graph, exact)
+  if best.is_optimal { return best }
 
   // This comes last, since a better start can lead a search that doesn't finish to a worse end.
-  layout = in_place else return found
-  placed = finish(message, graph, schedule.solve(message, graph, layout, message.listed_order()))
-  if placed.cost < found.cost { placed } else { found }
+  layout = in_place else return best
+  placed = schedule.solve(message, graph, layout, message.listed_order())
+  keep_better(edit best, finish(message, graph, placed))
+  best
 }
 
 // Restoring the order can lower the scratch, so it's done before any two results are compared.
