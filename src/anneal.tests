@@ -1,7 +1,10 @@
 import ./assemble
 import ./audit
+import ./drawn { random_message, working_message }
+import ./handmade { crossed }
+import ./hidden_plans { solvable_message }
 import ./packing
-import ./samples { crossed, message_from, random_message, solvable_message }
+import ./samples { message_from }
 
 fn improve(message: Message, budget: Int) -> Solution {
   holes = packing.holes(message)
@@ -28,7 +31,7 @@ test "it finds a hidden plan with no scratch" {
 }
 
 test "its cost is that of a safe plan" (seed: u64) {
-  message = each(random_message(seed, 12, 6), samples.working_message(seed, 12, 20))
+  message = each(random_message(seed, 12, 6), working_message(seed, 12, 20))
   solution = improve(message, 10_000) catch _ { return }
   plan = assemble.plan(message, solution.offsets, solution.order)
   audit.check(message, plan)

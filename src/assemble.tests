@@ -1,5 +1,6 @@
 import ./audit
-import ./samples { crossed, crossed_plan, message_from }
+import ./handmade { crossed, crossed_plan, ladder, ladder_plan }
+import ./samples { message_from }
 import ./trial
 
 test "a field is saved just before it's overwritten" {
@@ -35,7 +36,7 @@ test "a saved field is moved down to make room for another" {
 }
 
 test "a working value has its room from its writer to its last reader, if it has one" {
-  expect plan(samples.ladder(), [0], [0, 1, 2]) == samples.ladder_plan()
+  expect plan(ladder(), [0], [0, 1, 2]) == ladder_plan()
 }
 
 test "a step's saves get room first, and then its working values as it lists them" {

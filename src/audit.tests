@@ -1,5 +1,6 @@
+import ./handmade { crossed, crossed_plan, ladder, ladder_plan, moving_plan, overwriting_own_input }
 import ./plan { in_buffer, in_scratch }
-import ./samples { crossed, crossed_plan, in_place, ladder, ladder_plan, message_from, moving_plan }
+import ./samples { message_from }
 
 fn check_actions(actions: [Action]) { check(crossed(), Plan { ..crossed_plan(), actions }) }
 
@@ -51,8 +52,8 @@ test "reply fields can't overlap, or be read before they're written" {
 }
 
 test "a move may overlap itself on the way down, but not on the way up" {
-  check(in_place(), moving_plan(3, each(0, 1, 2, 3, 6)))
-  expect check(in_place(), moving_plan(3, each(4, 5))) fails :move_overlaps
+  check(overwriting_own_input(), moving_plan(3, each(0, 1, 2, 3, 6)))
+  expect check(overwriting_own_input(), moving_plan(3, each(4, 5))) fails :move_overlaps
 }
 
 test "nothing is read, saved or cleared outside the buffer or the scratch space" {

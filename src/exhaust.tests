@@ -1,8 +1,9 @@
 import ./assemble
 import ./audit
+import ./drawn { random_message, working_message }
+import ./hidden_plans { Shape, narrow_shapes, planted_message, solvable_message }
 import ./model
 import ./packing
-import ./samples { Shape, planted_message, random_message, solvable_message }
 
 // Starts from the first layout that fits, so that annealing can't hide a layout that's skipped.
 fn search_alone(message: Message, budget: Int) -> Solution {
@@ -54,7 +55,7 @@ test "it agrees on a fixed run of messages, of which many need scratch" {
 }
 
 test "it agrees with the model on messages of 20 to 64 fields" (seed: u64) {
-  message = planted_message(seed, each(samples.narrow_shapes)).message
+  message = planted_message(seed, each(narrow_shapes)).message
   best = search_alone(message, 100_000_000)
   expect best.is_optimal
   expect model.best_sizes_of_large(message) == (best.cost.scratch, best.cost.reply_size)
@@ -62,7 +63,7 @@ test "it agrees with the model on messages of 20 to 64 fields" (seed: u64) {
 
 // If the first layout were always the best, a search that stopped too soon would go unnoticed.
 test "it agrees on a fixed run of large messages, most of which it has to improve" {
-  shape = each(samples.narrow_shapes)
+  shape = each(narrow_shapes)
   var improved = 0
   for seed in 0..10 {
     message = planted_message(u64(seed), shape).message
@@ -93,7 +94,7 @@ test "wherever its budget runs out, it doesn't say that it finished with the wro
 test "it agrees on a fixed run of messages with working values, checks and waits" {
   var improved = 0, above_floor = 0
   for seed in 0..200 {
-    message = samples.working_message(u64(seed), 3, 8)
+    message = working_message(u64(seed), 3, 8)
     best = search_alone(message, 10_000_000)
     expect best.is_optimal
     expect model.best_sizes_of_large(message) == (best.cost.scratch, best.cost.reply_size)

@@ -1,6 +1,7 @@
+import ./drawn { random_message, working_message }
 import ./model
 import ./packing
-import ./samples { message_from, random_message, working_message }
+import ./samples { message_from }
 import ./schedule
 
 test "it reports the new order's scratch, which is never more" (seed: u64) {

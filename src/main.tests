@@ -1,6 +1,6 @@
 // These tests run the real main on a simulated machine.
 import server/scenarios { CommandResult, run_command }
-import ./samples
+import ./handmade { in_place_lines, in_place_size }
 
 const reader: [u8] = embed "../examples/reader.txt"
 
@@ -678,13 +678,13 @@ test "a wipe leaves alone the bytes that a reply field has gone over" with scena
 fn expect_in_place(options: Str, buffer_size: Int, count: Int, stride: Int) {
   var layout = "", work = "", end = 0
   for index in 0..count {
-    place = "buffer[{end}..{end + samples.in_place_size(index)}]"
+    place = "buffer[{end}..{end + in_place_size(index)}]"
     layout.add("    out{index} {place}\n")
     work.add("    run  s{index}: in{index} {place} -> out{index} {place}\n")
-    end += samples.in_place_size(index)
+    end += in_place_size(index)
   }
 
-  input = "buffer {buffer_size}\nmessage m\n{samples.in_place_lines(count, stride)}"
+  input = "buffer {buffer_size}\nmessage m\n{in_place_lines(count, stride)}"
   expected = "message m\n  reply: {end} bytes\n{layout}"
     + "  scratch: 0 bytes, the least possible\n  work:\n{work}"
     + "  checked: no input is lost, and the reply matches a run with two buffers\n\n"

@@ -1,7 +1,7 @@
 // A slow planner that tries everything. It's written from the rules, and shares no code with the
 // real one.
+import ./drawn { random_message, working_message }
 import ./message { Message }
-import ./samples { random_message, working_message }
 
 // Returns the most bytes that have to be in scratch at once.
 pub fn scratch_for(message: Message, offsets: [Int], order: [Int]) -> Int {

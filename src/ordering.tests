@@ -1,11 +1,11 @@
 import ./assemble
 import ./audit
+import ./drawn { random_message, working_message }
 import ./model
 import ./packing
-import ./samples { random_message }
 
 test "it finds an order just when the limit allows one" (seed: u64) {
-  message = each(random_message(seed, 5, 4), samples.working_message(seed, 5, 6))
+  message = each(random_message(seed, 5, 4), working_message(seed, 5, 6))
   offsets = packing.first_offsets(message, packing.holes(message), 1_000_000) catch _ { return }
   graph = Graph.new(message)
   var search = OrderSearch.new(message, graph, 1_000_000)

@@ -1,5 +1,6 @@
 import random
-import ./samples { Shape, message_from, planted_message }
+import ./hidden_plans { Shape, planted_message }
+import ./samples { message_from }
 
 // Each field is a size, which may be followed by a pin.
 fn pack(buffer_size: Int, fields: [Str], budget: Int = 1_000_000) -> List<Size> {

@@ -1,8 +1,14 @@
 import random
+import ./drawn { loose_message, random_message, working_message }
+import ./handmade { in_place_lines }
+import ./hidden_plans {
+  Planted, Shape, in_place_message, narrow_shapes, nearly_roomy_message, planted_message,
+  roomy_message, solvable_message,
+}
 import ./model
 import ./packing { Problem }
 import ./plan { in_buffer }
-import ./samples { Shape, message_from, planted_message, random_message, solvable_message }
+import ./samples { field_bytes, forbidding_gaps, message_from }
 
 test "a small message gets the least scratch, and then the shortest reply" (seed: u64) {
   message = random_message(seed, 4, 4)
@@ -17,7 +23,7 @@ test "a small message gets the least scratch, and then the shortest reply" (seed
 }
 
 test "so does one with working values, checks and waits" (seed: u64) {
-  message = samples.working_message(seed, 3, each(2, 5))
+  message = working_message(seed, 3, each(2, 5))
   checked = plan_message(message, 1)
   expect checked.is_least_scratch
   expect model.best_sizes(message) == (Int(checked.plan.scratch_size), Int(checked.plan.reply_size))
@@ -29,7 +35,7 @@ test "a plan that isn't the best is never called the least possible" {
 }
 
 test "a large message with few layouts and orders gets the least scratch too" (seed: u64) {
-  message = planted_message(seed, each(samples.narrow_shapes)).message
+  message = planted_message(seed, each(narrow_shapes)).message
   checked = plan_message(message, 1)
   expect checked.is_least_scratch
   expect model.best_sizes_of_large(message)
@@ -47,7 +53,7 @@ const wide_shapes: List<Shape> = [
 ]
 
 // Returns the scratch that a long anneal reaches, starting from the hidden plan's layout.
-fn rival_scratch(planted: samples.Planted) -> Int {
+fn rival_scratch(planted: Planted) -> Int {
   message = planted.message
   offsets = planted.offsets.map(offset => Size(offset))
   rival = anneal.search(message, Graph.new(message), packing.holes(message), offsets, 1_000_000).0
@@ -109,32 +115,32 @@ test "a reply of many fields goes beside its request when there's room" {
 // These hold for "the least found" too, so they bound what an unfinished search may ask for.
 test "free fields that fit where no step reads cost no scratch" (seed: u64) {
   (request_count, free_count) = each((1, 70), (70, 4), (30, 30), (200, 200))
-  planted = samples.roomy_message(seed, request_count, free_count, 0)
+  planted = roomy_message(seed, request_count, free_count, 0)
   expect plan_message(planted.message, 1).plan.scratch_size == 0
 }
 
-fn expect_no_worse_than_hidden(planted: samples.Planted) {
+fn expect_no_worse_than_hidden(planted: Planted) {
   expect plan_message(planted.message, 1).plan.scratch_size
     <= model.scratch_for(planted.message, planted.offsets, planted.order)
 }
 
 test "they add nothing to the scratch that the pins need" (seed: u64) {
   (request_count, free_count, pin_count) = each((2, 70, 1), (70, 4, 3), (30, 30, 8))
-  expect_no_worse_than_hidden(samples.roomy_message(seed, request_count, free_count, pin_count))
+  expect_no_worse_than_hidden(roomy_message(seed, request_count, free_count, pin_count))
 }
 
 test "a reply that nearly fits after its request saves no more than it overlaps" (seed: u64) {
   (request_count, reply_count) = each((4, 70), (70, 8), (30, 30))
-  expect_no_worse_than_hidden(samples.nearly_roomy_message(seed, request_count, reply_count))
+  expect_no_worse_than_hidden(nearly_roomy_message(seed, request_count, reply_count))
 }
 
 test "results that can go on their own inputs cost no scratch" (seed: u64) {
   (count, free_count, pin_count) = each((20, 0, 0), (30, 5, 2), (70, 10, 0), (70, 10, 4))
-  expect_no_worse_than_hidden(samples.in_place_message(seed, count, free_count, pin_count))
+  expect_no_worse_than_hidden(in_place_message(seed, count, free_count, pin_count))
 }
 
 test "so they do between many pins, whose holes they fill exactly" {
-  expect_no_worse_than_hidden(samples.in_place_message(u64(each(0..5)), 60, 4, 20))
+  expect_no_worse_than_hidden(in_place_message(u64(each(0..5)), 60, 4, 20))
 }
 
 // Fitting the largest fields first puts two of 8 bytes in a hole, and then gives up.
@@ -249,14 +255,14 @@ fn expect_no_needless_reordering(message: Message) {
 }
 
 test "steps run out of turn only where that saves scratch" (seed: u64) {
-  message = each(random_message(seed, 8, 6), samples.working_message(seed, 6, 12))
+  message = each(random_message(seed, 8, 6), working_message(seed, 6, 12))
   expect_no_needless_reordering(message) catch Problem(_) { return }
 }
 
 test "that holds for many steps or fields, where the search doesn't finish" {
   (max_fields, step_count) = each((20, 30), (20, 64), (20, 65), (200, 12))
   for seed in u64(0)..8 {
-    expect_no_needless_reordering(samples.working_message(seed, max_fields, step_count))
+    expect_no_needless_reordering(working_message(seed, max_fields, step_count))
   }
 }
 
@@ -270,10 +276,10 @@ test "a reply has gaps only if forbidding them would take more scratch" {
   field_count = each(14, 24, 70)
   var with_gaps = 0
   for seed in u64(0)..30 {
-    message = samples.loose_message(seed, field_count)
+    message = loose_message(seed, field_count)
     plan = plan_message(message, 1).plan
-    if plan.reply_size == samples.field_bytes(message) { continue }
-    expect plan_message(samples.forbidding_gaps(message), 1).plan.scratch_size > plan.scratch_size
+    if plan.reply_size == field_bytes(message) { continue }
+    expect plan_message(forbidding_gaps(message), 1).plan.scratch_size > plan.scratch_size
     with_gaps += 1
   }
 
@@ -283,22 +289,22 @@ test "a reply has gaps only if forbidding them would take more scratch" {
 test "or would leave no plan, as it may with pins" (seed: u64) {
   message = random_message(seed, 24, 8)
   plan = plan_message(message, 1).plan catch Problem(_) { return }
-  if plan.reply_size == samples.field_bytes(message) { return }
-  without = plan_message(samples.forbidding_gaps(message), 1).plan catch Problem(_) { return }
+  if plan.reply_size == field_bytes(message) { return }
+  without = plan_message(forbidding_gaps(message), 1).plan catch Problem(_) { return }
   expect without.scratch_size > plan.scratch_size
 }
 
 fn sizes_of(plan: Plan) -> (Size, Size) { (plan.scratch_size, plan.reply_size) }
 
 test "twice the default effort doesn't give a worse plan" {
-  message = message_from(247, samples.in_place_lines(29, 17))
+  message = message_from(247, in_place_lines(29, 17))
   expect sizes_of(plan_message(message, 200).plan) <= sizes_of(plan_message(message, 100).plan)
 }
 
 // One more unit of effort sends the annealing another way, which may well be a worse one.
 test "no effort above the default gives more scratch, or the same and a longer reply" {
   set_time_limit(120s)
-  message = samples.loose_message(u64(each(5..8)), 70, max_inputs: 8)
+  message = loose_message(u64(each(5..8)), 70, max_inputs: 8)
   expect sizes_of(plan_message(message, 101).plan) <= sizes_of(plan_message(message, 100).plan)
 }
 
@@ -307,19 +313,18 @@ fn expect_higher_effort_keeps_up(message: Message) {
   (usual, higher) = (choose(message, 2, usual_effort: 2), choose(message, 3, usual_effort: 2))
   expect (higher.cost.scratch, higher.cost.reply_size)
     <= (usual.cost.scratch, usual.cost.reply_size)
-  if higher.cost.reply_size > samples.field_bytes(message) {
-    expect choose(samples.forbidding_gaps(message), 3, usual_effort: 2).cost.scratch
-      > higher.cost.scratch
+  if higher.cost.reply_size > field_bytes(message) {
+    expect choose(forbidding_gaps(message), 3, usual_effort: 2).cost.scratch > higher.cost.scratch
   }
 }
 
 test "a higher effort keeps up with the usual one, and still has no needless gaps" {
   (field_count, max_inputs) = each((14, 4), (24, 2), (70, 2), (70, 8))
   for seed in u64(0)..25 {
-    expect_higher_effort_keeps_up(samples.loose_message(seed, field_count, max_inputs))
+    expect_higher_effort_keeps_up(loose_message(seed, field_count, max_inputs))
   }
 }
 
 test "that holds where only the usual effort can close the higher one's gaps" {
-  expect_higher_effort_keeps_up(samples.loose_message(323, 14, 4))
+  expect_higher_effort_keeps_up(loose_message(323, 14, 4))
 }

@@ -1,6 +1,8 @@
 // Follows the printed plan as an engineer would, and knows nothing about it but its text.
+import ./drawn { random_message, working_message }
+import ./hidden_plans { Shape, planted_message }
 import ./planner
-import ./samples { Shape, message_from, planted_message, random_message }
+import ./samples { message_from, with_secrets }
 
 // Each byte holds a label, such as "amount 2".
 type Chip { areas: Map<Text, List<Text>>, steps_run: Set<Text> = Set() }
@@ -220,14 +222,14 @@ test "so do large ones, with many moves between them" {
 }
 
 test "so do plans with working values, checks and waits" (seed: u64) {
-  message = samples.working_message(seed, 8, each(3, 12))
+  message = working_message(seed, 8, each(3, 12))
   _ = follow(message, plans([planner.plan_message(message, 1)]))
 }
 
 test "so do large ones, in which many working values are moved" {
   var moves = 0
   for seed in 0..20 {
-    message = samples.working_message(u64(seed), 20, 80)
+    message = working_message(u64(seed), 20, 80)
     text = plans([planner.plan_message(message, 1)])
     _ = follow(message, text)
     moves += text.count("    move key")
@@ -238,14 +240,14 @@ test "so do large ones, in which many working values are moved" {
 
 // Marks some of the message's fields, and returns the plan that it then gets.
 fn follow_with_secrets(seed: u64, plain: Message) -> Text {
-  marked = samples.with_secrets(seed, plain)
+  marked = with_secrets(seed, plain)
   text = plans([planner.plan_message(marked, 1)])
   expect follow(marked, text) == plans([planner.plan_message(plain, 1)])
   text
 }
 
 test "secrets are wiped when they're due, and nothing else in the plan changes" (seed: u64) {
-  _ = follow_with_secrets(seed, samples.working_message(seed, 8, each(3, 12)))
+  _ = follow_with_secrets(seed, working_message(seed, 8, each(3, 12)))
   _ = follow_with_secrets(seed, random_message(seed, 8, 6)) catch Problem(_) { return }
 }
 
@@ -253,9 +255,9 @@ test "so they are in large plans, in which many secrets are moved" {
   var moves = 0
   for seed in u64(0)..20 {
     crowded = planted_message(seed, Shape { fields: 40, free: 2, lanes: 2, saved: 40 }).message
-    for plain in [crowded, samples.working_message(seed, 20, 80)] {
+    for plain in [crowded, working_message(seed, 20, 80)] {
       text = follow_with_secrets(seed, plain)
-      secrets = samples.with_secrets(seed, plain).request.filter(field => field.is_secret)
+      secrets = with_secrets(seed, plain).request.filter(field => field.is_secret)
       moves += secrets.sum(field => text.count("    move {field.name}:"))
     }
   }

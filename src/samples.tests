@@ -1,150 +1,12 @@
-// Messages and plans that several modules' tests share.
+// Ways to make a message for a test, or to vary one. The messages themselves are in handmade.tests,
+// drawn.tests and hidden_plans.tests.
 import random
 import ./message { Message, RequestField }
 import ./parse
-import ./plan { Place, Plan, in_buffer, in_scratch }
 
+// A `;` ends a line.
 pub fn message_from(buffer_size: Int, lines: Str) -> Message {
   parse.messages("buffer {buffer_size}\nmessage m\n{lines.replace(";", "\n")}")[0]
-}
-
-// Each step's result goes over the other's input, and the reply has a gap at byte 2.
-pub fn crossed() -> Message {
-  message_from(
-    7,
-    "request a 3; request b 4; reply x 4 at 3; reply y 2 at 0; step s: a -> x; step t: b -> y",
-  )
-}
-
-pub fn crossed_plan() -> Plan {
-  Plan {
-    offsets: [3, 0],
-    reply_size: 7,
-    scratch_size: 3,
-    actions: [
-      :copy_to_scratch(:request(0), in_buffer(0), 0),
-      :run(1, [in_buffer(3)], [in_buffer(0)]),
-      :run(0, [in_scratch(0)], [in_buffer(3)]),
-      :zero(in_buffer(2), 1),
-    ],
-  }
-}
-
-pub fn in_place() -> Message { message_from(3, "request a 3; reply x 3; step s: a -> x") }
-
-// Saves the three bytes of `in_place`'s input at one offset, and moves them to another.
-pub fn moving_plan(from: Size, to: Size) -> Plan {
-  Plan {
-    offsets: [0],
-    reply_size: 3,
-    scratch_size: max(from, to) + 3,
-    actions: [
-      :copy_to_scratch(:request(0), in_buffer(0), from),
-      :copy_to_scratch(:request(0), in_scratch(from), to),
-      :run(0, [in_scratch(to)], [in_buffer(0)]),
-    ],
-  }
-}
-
-// One working value is derived from another, by a step that also needs some room of its own.
-pub fn ladder() -> Message {
-  message_from(2, """
-    request seed 2; temp card 2; temp session 2; temp room 1; reply mac 2
-    step first: seed -> card; step second reads_first: card -> session room
-    step seal: session -> mac
-    """)
-}
-
-// It's safe if `card` is at scratch[0..2], and the other two are in the rest of scratch.
-pub fn ladder_plan(session: Place = in_scratch(2), room: Place = in_scratch(4)) -> Plan {
-  Plan {
-    offsets: [0],
-    reply_size: 2,
-    scratch_size: 5,
-    actions: [
-      :run(0, [in_buffer(0)], [in_scratch(0)]),
-      :run(1, [in_scratch(0)], [session, room]),
-      :run(2, [session], [in_buffer(0)]),
-      :zero(in_scratch(0), 5),
-    ],
-  }
-}
-
-// Makes a message whose fields have 1 to `max_size` bytes, in a buffer with little room to spare.
-// Its pins may clash, so it may have no plan.
-pub fn random_message(seed: u64, max_fields: Int, max_size: Int) -> Message {
-  var rng = random.new(seed), lines = "", request_size = 0
-  request_count = rng.between(0, max_fields)
-  for index in 0..request_count {
-    (gap, size) = (Int(rng.chance(0.1)), rng.between(1, max_size))
-    lines.add("request in{index} {size} at {request_size + gap};")
-    request_size += gap + size
-  }
-
-  sizes = List.filled_by(rng.between(1, max_fields), _ => rng.between(1, max_size))
-  max_reply = sizes.sum() + rng.below(max_size)
-  lines.add("max_reply {max_reply};")
-  pin_chance = if rng.chance(0.2) { 1.0 } else { 0.2 }
-  var next_pin = 0
-  for index, size in sizes {
-    next_pin += Int(rng.chance(0.1))
-    lines.add(
-      "reply out{index} {size}{if rng.chance(pin_chance) { " at {next_pin}" } else { "" }};"
-    )
-    next_pin += size - Int(rng.chance(0.02))
-  }
-
-  var outputs = List.filled_by(sizes.size, index => "out{index}"), written = 0
-  rng.shuffle(edit outputs)
-  while written < outputs.size {
-    lines.add("step s{written}{if rng.chance(0.3) { " reads_first" } else { "" }}:")
-    for index in 0..request_count {
-      if rng.below(request_count + 1) < 2 { lines.add(" in{index}") }
-    }
-
-    if written > 0 and rng.chance(0.3) { lines.add(" {outputs[rng.below(written)]}") }
-    count = if written + 1 < outputs.size and rng.chance(0.2) { 2 } else { 1 }
-    lines.add(" -> {outputs[written..written + count].join(" ")};")
-    written += count
-  }
-
-  message_from(max(request_size, max_reply) + rng.below(2), lines)
-}
-
-// Makes a message with working values, checks and waits, whose reply fits with little to spare.
-pub fn working_message(seed: u64, max_fields: Int, step_count: Int) -> Message {
-  var rng = random.new(seed), lines = "", readable = List<Text>(), request_size = 0, reply_size = 0
-  for index in 0..rng.between(0, max_fields) {
-    size = rng.between(1, 3)
-    lines.add("request in{index} {size};")
-    readable.push("in{index}")
-    request_size += size
-  }
-
-  var outputs = List.filled(step_count, List<Text>())
-  for index in 0..rng.between(0, max_fields) {
-    size = rng.between(1, 3)
-    lines.add("reply out{index} {size}{if rng.chance(0.3) { " at {reply_size}" } else { "" }};")
-    outputs[rng.below(step_count)].push("out{index}")
-    reply_size += size
-  }
-
-  for index in 0..rng.between(0, step_count + 1) {
-    lines.add("temp key{index} {rng.between(1, 6)};")
-    outputs[rng.below(step_count)].push("key{index}")
-  }
-
-  for index, edit results in outputs {
-    lines.add("step s{index}{if rng.chance(0.3) { " reads_first" } else { "" }}")
-    after = rng.sample(List.filled_by(index, step => "s{step}"), min(index, rng.between(1, 2)))
-    if index > 0 and rng.chance(0.25) { lines.add(" after {after.join(" ")}") }
-    inputs = rng.sample(readable, min(readable.size, rng.below(4)))
-    rng.shuffle(edit results)
-    lines.add(": {inputs.join(" ")} -> {results.join(" ")};")
-    readable.extend(results)
-  }
-
-  message_from(max(request_size, reply_size) + rng.between(1, 2), lines)
 }
 
 // Marks about half of the request's fields as secret.
@@ -154,253 +16,6 @@ pub fn with_secrets(seed: u64, plain: Message) -> Message {
   Message(
     plain.name, plain.buffer_size, plain.max_reply, request, plain.reply, plain.temps, plain.steps,
   )
-}
-
-// Makes a message that's known to have a plan with no scratch and no gaps, in a full buffer. It
-// chooses that plan first, and then lets each step read only fields that are still intact.
-pub fn solvable_message(seed: u64, field_count: Int) -> Message {
-  var rng = random.new(seed), lines = ""
-  request = List.filled_by(field_count, _ => rng.between(1, 12))
-  var reply = copy request, owners = List<Int>()
-  rng.shuffle(edit reply)
-  for index, size in request {
-    lines.add("request in{index} {size};")
-    owners.grow_by(size, index)
-  }
-
-  var order = List.filled_by(field_count, index => index), steps = List<Text>()
-  var intact = copy order
-  rng.shuffle(edit order)
-  for field in order {
-    overwritten = owners[reply[..field].sum()..][..reply[field]]
-    intact.retain(input => not overwritten.has(input))
-    inputs = rng.sample(intact, min(3, intact.size)).map(input => "in{input}").join(" ")
-    steps.push("reply out{field} {reply[field]}; step s{field}: {inputs} -> out{field};")
-  }
-
-  rng.shuffle(edit steps)
-  message_from(owners.size, lines + steps.join(""))
-}
-
-pub data Shape {
-  fields: Int,  // in the request, and in the reply
-  free: Int,    // reply fields that aren't pinned
-  lanes: Int,   // Each step reads the latest result in its lane, so fewer lanes allow fewer orders.
-  saved: Int,   // request fields that steps go on reading after the hidden plan overwrites them
-}
-
-// These have few enough layouts and orders for the model to find their least scratch.
-pub const narrow_shapes: List<Shape> = [
-  Shape { fields: 20, free: 4, lanes: 3, saved: 20 },
-  Shape { fields: 20, free: 2, lanes: 5, saved: 6 },
-  Shape { fields: 24, free: 5, lanes: 1, saved: 12 },
-  Shape { fields: 40, free: 3, lanes: 2, saved: 8 },
-  Shape { fields: 64, free: 3, lanes: 2, saved: 64 },
-]
-
-// A message, and the offsets and step order of one plan for it.
-pub data Planted { message: Message, offsets: List<Int>, order: List<Int> }
-
-// Makes a large message around a hidden plan. Its reply has a few spare bytes.
-pub fn planted_message(seed: u64, shape: Shape) -> Planted {
-  var rng = random.new(seed), lines = "", owners = List<Int>()
-  indexes = List.filled_by(shape.fields, index => index)
-  for index in indexes {
-    size = rng.between(1, 4)
-    lines.add("request in{index} {size};")
-    owners.grow_by(size, index)
-  }
-
-  sizes = indexes.map(_ => rng.between(1, 4))
-  free = rng.sample(indexes, shape.free)
-  gaps = rng.sample(indexes, 2)
-  var offsets = List.filled(shape.fields, 0), end = 0
-  for field in shuffled(indexes, edit rng) {
-    offsets[field] = end
-    end += sizes[field] + Int(gaps.has(field))
-  }
-
-  lines.add("max_reply {end};")
-  for field, size in sizes {
-    lines.add("reply out{field} {size}{if free.has(field) { "" } else { " at {offsets[field]}" }};")
-  }
-
-  owners.grow_to(end, -1)
-  saved = rng.sample(indexes, shape.saved)
-  var readable = copy indexes, unwritten = shuffled(indexes, edit rng), steps = List<Text>()
-  var latest = List<Text>.filled(shape.lanes, "")
-  while not unwritten.is_empty() {
-    outputs = unwritten.split_off(max(unwritten.size - 1 - Int(rng.chance(0.1)), 0))
-    reads_first = rng.chance(0.3)
-    before = copy readable
-    for field in outputs {
-      overwritten = owners[offsets[field]..][..sizes[field]]
-      readable.retain(input => saved.has(input) or not overwritten.has(input))
-    }
-
-    choices = if reads_first { before[..] } else { readable[..] }
-    inputs = rng.sample(choices, min(rng.between(1, 3), choices.size)).map(input => "in{input}")
-    lane = steps.size % shape.lanes
-    results = outputs.map(field => "out{field}")
-    steps.push(
-      "step s{steps.size}{if reads_first { " reads_first" } else { "" }}: "
-        + "{inputs.join(" ")} {latest[lane]} -> {results.join(" ")};"
-    )
-    latest[lane] = results[0]
-  }
-
-  // The steps are listed a lane at a time, so that the listing doesn't give the order away.
-  ranks = shuffled(List.filled_by(shape.lanes, lane => lane), edit rng)
-  turns = List.filled_by(steps.size, turn => turn)
-  listed = turns.sorted_by(turn => ranks[turn % shape.lanes])
-  message = message_from(owners.size, lines + listed.map(turn => copy steps[turn]).join(""))
-  Planted { message, offsets, order: turns.sorted_by(position => listed[position]) }
-}
-
-// Makes a message whose buffer has a stretch that no step reads, which is before, among or after
-// the inputs and just holds the free fields. The hidden plan puts them there.
-pub fn roomy_message(seed: u64, request_count: Int, free_count: Int, pin_count: Int) -> Planted {
-  var rng = random.new(seed), lines = "", end = 0
-  var free_offsets = List<Int>(), offsets = List<Int>()
-  sizes = List.filled_by(free_count, _ => rng.between(1, 12))
-  stretch_before = rng.between(0, request_count)
-  pinned_over = rng.sample(List.filled_by(request_count, index => index), pin_count)
-  for index in 0..=request_count {
-    if index == stretch_before {
-      if rng.chance(0.5) { lines.add("request padding {sizes.sum()} at {end};") }
-      free_offsets = List.filled_by(free_count, field => end + sizes[..field].sum())
-      end += sizes.sum()
-    }
-
-    if index == request_count { break }
-    size = rng.between(1, 12)
-    lines.add("request in{index} {size} at {end};")
-    if pinned_over.has(index) {
-      lines.add("reply out{offsets.size} {size} at {end};")
-      offsets.push(end)
-    }
-
-    end += size + Int(rng.chance(0.1))
-  }
-
-  for field, size in sizes { lines.add("reply out{pin_count + field} {size};") }
-  lines.add(steps_reading_widely(edit rng, request_count, pin_count + free_count))
-  order = List.filled_by(pin_count + free_count, step => step)
-  Planted { message: message_from(end, lines), offsets: offsets + free_offsets, order }
-}
-
-// Makes a message whose buffer is a few bytes too small to hold the reply after the request. The
-// hidden plan puts the reply against the buffer's end.
-pub fn nearly_roomy_message(seed: u64, request_count: Int, reply_count: Int) -> Planted {
-  var rng = random.new(seed), lines = ""
-  request = List.filled_by(request_count, _ => rng.between(1, 12))
-  reply = List.filled_by(reply_count, _ => rng.between(1, 12))
-  for index, size in request { lines.add("request in{index} {size};") }
-  for index, size in reply { lines.add("reply out{index} {size};") }
-  lines.add(steps_reading_widely(edit rng, request_count, reply_count))
-  start = request.sum() - rng.between(1, min(request_count, reply_count))
-  Planted {
-    message: message_from(start + reply.sum(), lines),
-    offsets: List.filled_by(reply_count, field => start + reply[..field].sum()),
-    order: List.filled_by(reply_count, step => step),
-  }
-}
-
-// Makes a message in a full buffer, whose hidden plan puts `count` results on their own inputs, and
-// `free_count` others in the one stretch that no step reads. Each pin is over an input that later
-// steps may read, and the reply's lines are shuffled.
-pub fn in_place_message(seed: u64, count: Int, free_count: Int, pin_count: Int) -> Planted {
-  var rng = random.new(seed), lines = "temp key 2; step derive: -> key;", end = 0
-  var reply = List<(Text, Int)>(), steps = List<Text>()
-  pins = List.filled_by(pin_count, index => "in{count + index}")
-
-  // The parts of the buffer are the inputs, the pins and then the stretch, in any order.
-  for index in shuffled(List.filled_by(count + pin_count + 1, each => each), edit rng) {
-    if index == count + pin_count {
-      for field in 0..free_count {
-        size = rng.between(1, 12)
-        reply.push(("reply free{field} {size};", end))
-        steps.push("step f{field}: {rng.choice(pins) else ""} -> free{field};")
-        end += size
-      }
-
-      continue
-    }
-
-    size = rng.between(1, 12)
-    lines.add("request in{index} {size} at {end};")
-    if index < count {
-      (key, room) = if rng.chance(0.2) { ("key", "room{index}") } else { ("", "") }
-      if room != "" { lines.add("temp {room} 1;") }
-      reply.push(("reply out{index} {size};", end))
-      steps.push("step s{index} reads_first: {key} in{index} -> out{index} {room};")
-    } else {
-      reply.push(("reply out{index} {size} at {end};", end))
-      steps.push("step s{index}: {rng.choice(pins) else ""} -> out{index};")
-    }
-
-    end += size
-  }
-
-  rng.shuffle(edit reply)
-  rng.shuffle(edit steps)
-  Planted {
-    message: message_from(end, lines + reply.map(field => copy field.0).join("") + steps.join("")),
-    offsets: reply.map(field => field.1),
-    order: List.filled_by(steps.size + 1, step => step),
-  }
-}
-
-// There's a step for each reply field. The last reads everything, as one that signs the reply does,
-// so no input is finished early.
-fn steps_reading_widely(edit rng: random.Rng, request_count: Int, reply_count: Int) -> Text {
-  inputs = List.filled_by(request_count, index => "in{index}")
-  results = List.filled_by(reply_count - 1, index => "out{index}")
-  var lines = ""
-  for index, output in results {
-    lines.add("step s{index}: {rng.sample(inputs, min(3, request_count)).join(" ")} -> {output};")
-  }
-
-  lines + "step sign: {(inputs + results).join(" ")} -> out{reply_count - 1};"
-}
-
-fn shuffled(items: [Int], edit rng: random.Rng) -> List<Int> {
-  var result = copy items
-  rng.shuffle(edit result)
-  result
-}
-
-// Each step can put its result on its own input. Reply line j lists result `j * stride % count`.
-pub fn in_place_lines(count: Int, stride: Int) -> Text {
-  var request = "", reply = "", steps = ""
-  for index in 0..count {
-    result = index * stride % count
-    request.add("request in{index} {in_place_size(index)}\n")
-    reply.add("reply out{result} {in_place_size(result)}\n")
-    steps.add("step s{index} reads_first: in{index} -> out{index}\n")
-  }
-
-  request + reply + steps
-}
-
-pub fn in_place_size(index: Int) -> Int { 1 + index * 7 % 16 }
-
-// Makes a message with too many free fields for the search to finish, whose buffer has a few bytes
-// to spare for gaps. Each step reads from one to `max_inputs` request fields.
-pub fn loose_message(seed: u64, field_count: Int, max_inputs: Int = 2) -> Message {
-  var rng = random.new(seed), lines = ""
-  request = List.filled_by(field_count, _ => rng.between(1, 12))
-  reply = List.filled_by(field_count, _ => rng.between(1, 12))
-  inputs = List.filled_by(field_count, index => "in{index}")
-  for index, size in request { lines.add("request in{index} {size};") }
-  for index, size in reply {
-    lines.add(
-      "reply out{index} {size}; step s{index}{if rng.chance(0.3) { " reads_first" } else { "" }}:"
-    )
-    lines.add(" {rng.sample(inputs, rng.between(1, max_inputs)).join(" ")} -> out{index};")
-  }
-
-  message_from(max(request.sum(), reply.sum()) + rng.between(1, 8), lines)
 }
 
 pub fn field_bytes(message: Message) -> Int { message.reply.sum(field => Int(field.size)) }

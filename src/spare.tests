@@ -1,6 +1,7 @@
 import ./assemble
 import ./audit
-import ./samples { message_from, random_message }
+import ./drawn { random_message }
+import ./samples { message_from }
 
 fn lay_out(message: Message) -> List<Size>? {
   offsets(message, Graph.new(message), packing.holes(message), 1_000_000)

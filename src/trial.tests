@@ -1,5 +1,6 @@
+import ./handmade { crossed, crossed_plan, ladder, ladder_plan, moving_plan, overwriting_own_input }
 import ./plan { Action, in_buffer }
-import ./samples { crossed, crossed_plan, in_place, ladder, ladder_plan, message_from, moving_plan }
+import ./samples { message_from }
 
 test "a safe plan gives the two-buffer reply" { check(crossed(), crossed_plan()) }
 
@@ -31,8 +32,8 @@ test "a change to any bit of the request changes the reply" {
 }
 
 test "a move may overlap itself on the way down, but not on the way up" {
-  check(in_place(), moving_plan(3, each(0, 1, 2, 3, 6)))
-  expect check(in_place(), moving_plan(3, each(4, 5))) fails :reply_differs
+  check(overwriting_own_input(), moving_plan(3, each(0, 1, 2, 3, 6)))
+  expect check(overwriting_own_input(), moving_plan(3, each(4, 5))) fails :reply_differs
 }
 
 test "a working value that's spoiled, or that spoils its step's input, changes the reply" {
