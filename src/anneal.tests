@@ -3,18 +3,11 @@ import ./audit
 import ./drawn { random_message, working_message }
 import ./handmade { crossed }
 import ./hidden_plans { solvable_message }
-import ./packing
-import ./samples { message_from }
+import ./samples { FirstLayout, first_layout, message_from }
 
 fn improve(message: Message, budget: Int) -> Solution {
-  holes = packing.holes(message)
-  search(
-    message,
-    Graph.new(message),
-    holes,
-    packing.first_offsets(message, holes, budget),
-    budget,
-  ).0
+  FirstLayout { graph, holes, offsets } = first_layout(message, budget)
+  search(message, graph, holes, offsets, budget).0
 }
 
 test "it finds the order that saves the smaller field" {

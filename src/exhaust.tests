@@ -3,18 +3,12 @@ import ./audit
 import ./drawn { random_message, working_message }
 import ./hidden_plans { Shape, narrow_shapes, planted_message, solvable_message }
 import ./model
-import ./packing
+import ./samples { FirstLayout, first_layout }
 
 // Starts from the first layout that fits, so that annealing can't hide a layout that's skipped.
 fn search_alone(message: Message, budget: Int) -> Solution {
-  holes = packing.holes(message)
-  graph = Graph.new(message)
-  first = schedule.solve(
-    message,
-    graph,
-    packing.first_offsets(message, holes, 10_000),
-    message.listed_order(),
-  )
+  FirstLayout { graph, holes, offsets } = first_layout(message, 10_000)
+  first = schedule.solve(message, graph, offsets, message.listed_order())
   search(message, graph, holes, first, budget)
 }
 

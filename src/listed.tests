@@ -1,13 +1,11 @@
 import ./drawn { random_message, working_message }
 import ./model
-import ./packing
-import ./samples { message_from }
+import ./samples { FirstLayout, first_layout, message_from }
 import ./schedule
 
 test "it reports the new order's scratch, which is never more" (seed: u64) {
   message = each(random_message(seed, 12, 6), working_message(seed, 12, 20))
-  offsets = packing.first_offsets(message, packing.holes(message), 1_000_000) catch _ { return }
-  graph = Graph.new(message)
+  FirstLayout { graph, offsets, .. } = first_layout(message) catch _ { return }
   found = schedule.solve(message, graph, offsets, message.listed_order())
   Solution { order, cost, .. } = restore_order(message, graph, found)
   expect cost.scratch <= found.cost.scratch

@@ -2,12 +2,11 @@ import ./assemble
 import ./audit
 import ./drawn { random_message, working_message }
 import ./model
-import ./packing
+import ./samples { FirstLayout, first_layout }
 
 test "it finds an order just when the limit allows one" (seed: u64) {
   message = each(random_message(seed, 5, 4), working_message(seed, 5, 6))
-  offsets = packing.first_offsets(message, packing.holes(message), 1_000_000) catch _ { return }
-  graph = Graph.new(message)
+  FirstLayout { graph, offsets, .. } = first_layout(message) catch _ { return }
   var search = OrderSearch.new(message, graph, 1_000_000)
   search.dead_ends = DeadEnds.new(8, memory: each(dead_ends.max_bytes, 0))
   for index, field in message.reply {

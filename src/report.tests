@@ -181,10 +181,17 @@ fn expect_saves_are_used(message: Message, text: Str) {
   expect needed == saved
 }
 
+fn printed_plan(message: Message) -> Text { plans([planner.plan_message(message, 1)]) }
+
+// Plans the message, follows what's printed, and returns that text.
+fn plan_and_follow(message: Message) -> ignorable Text {
+  text = printed_plan(message)
+  _ = follow(message, text)
+  text
+}
+
 test "the printed plan builds the reply within the printed sizes" (seed: u64) {
-  message = random_message(seed, 8, 6)
-  checked = planner.plan_message(message, 1) catch Problem(_) { return }
-  _ = follow(message, plans([checked]))
+  plan_and_follow(random_message(seed, 8, 6)) catch Problem(_) { return }
 }
 
 test "so does one that moves a field within scratch" {
@@ -193,9 +200,7 @@ test "so does one that moves a field within scratch" {
     reply x 2 at 0; reply y 2 at 2; reply z 3 at 4; reply w 1 at 7
     step s: -> x; step t: b x -> y; step u: a y -> w; step v: b c w -> z
     """)
-  text = plans([planner.plan_message(message, 1)])
-  expect text.contains("move b: scratch[2..4] -> scratch[0..2]")
-  _ = follow(message, text)
+  expect plan_and_follow(message).contains("move b: scratch[2..4] -> scratch[0..2]")
 }
 
 test "so does one whose move overlaps itself" {
@@ -204,35 +209,28 @@ test "so does one whose move overlaps itself" {
     reply x 1 at 0; reply y 3 at 1; reply z 2 at 4; reply w 1 at 7
     step s: -> x; step t: b x -> y; step u: a y -> w; step v: b c w -> z
     """)
-  text = plans([planner.plan_message(message, 1)])
-  expect text.contains("move b: scratch[1..4] -> scratch[0..3]")
-  _ = follow(message, text)
+  expect plan_and_follow(message).contains("move b: scratch[1..4] -> scratch[0..3]")
 }
 
 test "so do large ones, with many moves between them" {
   var moves = 0
   for seed in 0..20 {
     message = planted_message(u64(seed), Shape { fields: 40, free: 2, lanes: 2, saved: 40 }).message
-    text = plans([planner.plan_message(message, 1)])
-    _ = follow(message, text)
-    moves += text.count("    move ")
+    moves += plan_and_follow(message).count("    move ")
   }
 
   expect moves >= 20
 }
 
 test "so do plans with working values, checks and waits" (seed: u64) {
-  message = working_message(seed, 8, each(3, 12))
-  _ = follow(message, plans([planner.plan_message(message, 1)]))
+  plan_and_follow(working_message(seed, 8, each(3, 12)))
 }
 
 test "so do large ones, in which many working values are moved" {
   var moves = 0
   for seed in 0..20 {
     message = working_message(u64(seed), 20, 80)
-    text = plans([planner.plan_message(message, 1)])
-    _ = follow(message, text)
-    moves += text.count("    move key")
+    moves += plan_and_follow(message).count("    move key")
   }
 
   expect moves >= 20
@@ -241,8 +239,8 @@ test "so do large ones, in which many working values are moved" {
 // Marks some of the message's fields, and returns the plan that it then gets.
 fn follow_with_secrets(seed: u64, plain: Message) -> Text {
   marked = with_secrets(seed, plain)
-  text = plans([planner.plan_message(marked, 1)])
-  expect follow(marked, text) == plans([planner.plan_message(plain, 1)])
+  text = printed_plan(marked)
+  expect follow(marked, text) == printed_plan(plain)
   text
 }
 

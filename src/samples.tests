@@ -1,7 +1,9 @@
-// Ways to make a message for a test, or to vary one. The messages themselves are in handmade.tests,
-// drawn.tests and hidden_plans.tests.
+// Ways to make a message for a test, to vary it and to lay it out. The messages themselves are in
+// handmade.tests, drawn.tests and hidden_plans.tests.
 import random
+import ./graph { Graph }
 import ./message { Message, RequestField }
+import ./packing { Hole }
 import ./parse
 
 // A `;` ends a line.
@@ -31,4 +33,14 @@ pub fn forbidding_gaps(loose: Message) -> Message {
     loose.temps,
     loose.steps,
   )
+}
+
+// What a search starts from.
+pub data FirstLayout { graph: Graph, holes: List<Hole>, offsets: List<Size> }
+
+// It fails if the reply doesn't fit, or if fitting it takes more than `budget`.
+pub fn first_layout(message: Message, budget: Int = 1_000_000) -> FirstLayout {
+  holes = packing.holes(message)
+  offsets = packing.first_offsets(message, holes, budget)
+  FirstLayout { graph: Graph.new(message), holes, offsets }
 }

@@ -2,8 +2,7 @@ import ./assemble
 import ./audit
 import ./drawn { random_message, working_message }
 import ./handmade { crossed }
-import ./packing
-import ./samples { message_from }
+import ./samples { FirstLayout, first_layout, message_from }
 
 fn schedule(message: Message, offsets: [Size], priority: [Size]) -> (Score, List<Size>) {
   var scheduler = Scheduler.new(message)
@@ -27,7 +26,7 @@ test "the priority decides which field is saved" {
 
 test "its score is that of a safe plan, and no worse than the priority order's" (seed: u64) {
   message = each(random_message(seed, 12, 6), working_message(seed, 12, 20))
-  offsets = packing.first_offsets(message, packing.holes(message), 1_000_000) catch _ { return }
+  FirstLayout { offsets, .. } = first_layout(message) catch _ { return }
   listed = message.listed_order()
   (score, order) = schedule(message, offsets, listed)
   plan = assemble.plan(message, offsets, order)
