@@ -12,7 +12,7 @@ fn search_alone(message: Message, budget: Int) -> Solution {
   search(message, graph, holes, first, budget)
 }
 
-test "it agrees with trying every offset and every order" (seed: u64) {
+test "the exact search agrees with trying every offset and every order" (seed: u64) {
   message = random_message(seed, 4, 4)
   expected = model.best_sizes(message)
   best = search_alone(message, 10_000_000) catch problem {
@@ -25,17 +25,17 @@ test "it agrees with trying every offset and every order" (seed: u64) {
   expect best.is_optimal and expected == (Int(plan.scratch_size), Int(plan.reply_size))
 }
 
-test "it finds a hidden plan with no scratch" {
+test "the exact search finds a hidden plan with no scratch" {
   best = search_alone(solvable_message(each(1, 2, 3), 8), 10_000_000)
   expect best.is_optimal and best.cost.scratch == 0
 }
 
-test "it says when it didn't finish, even at the size where its masks run out" {
+test "the exact search says when it didn't finish, even at the size where its masks run out" {
   expect not search_alone(solvable_message(1, each(8, 64, 65)), 100).is_optimal
 }
 
 // Random messages could all be too easy, or not fit, so this counts the ones that need scratch.
-test "it agrees on a fixed run of messages, of which many need scratch" {
+test "the exact search agrees with the model on fixed messages, of which many need scratch" {
   var with_scratch = 0
   for seed in 0..200 {
     message = random_message(u64(seed), 4, 4)
@@ -48,7 +48,7 @@ test "it agrees on a fixed run of messages, of which many need scratch" {
   expect with_scratch >= 40
 }
 
-test "it agrees with the model on messages of 20 to 64 fields" (seed: u64) {
+test "the exact search agrees with the model on messages of 20 to 64 fields" (seed: u64) {
   message = planted_message(seed, each(narrow_shapes)).message
   best = search_alone(message, 100_000_000)
   expect best.is_optimal
@@ -56,7 +56,7 @@ test "it agrees with the model on messages of 20 to 64 fields" (seed: u64) {
 }
 
 // If the first layout were always the best, a search that stopped too soon would go unnoticed.
-test "it agrees on a fixed run of large messages, most of which it has to improve" {
+test "the exact search agrees with the model on large messages that it has to improve" {
   shape = each(narrow_shapes)
   var improved = 0
   for seed in 0..10 {
@@ -70,7 +70,7 @@ test "it agrees on a fixed run of large messages, most of which it has to improv
   expect improved >= 4
 }
 
-test "wherever its budget runs out, it doesn't say that it finished with the wrong answer" {
+test "wherever its budget runs out, the exact search never calls a wrong answer optimal" {
   message =
     planted_message(each(1, 2, 3), Shape { fields: 20, free: 4, lanes: 3, saved: 20 }).message
   expected = model.best_sizes_of_large(message)
@@ -85,7 +85,7 @@ test "wherever its budget runs out, it doesn't say that it finished with the wro
 }
 
 // It counts the messages where the first order isn't the best, and where the floor can't be met.
-test "it agrees on a fixed run of messages with working values, checks and waits" {
+test "the exact search agrees with the model on working values, checks and waits" {
   var improved = 0, above_floor = 0
   for seed in 0..200 {
     message = working_message(u64(seed), 3, 8)

@@ -3,7 +3,7 @@ import ./model
 import ./samples { FirstLayout, first_layout, message_from }
 import ./schedule
 
-test "it reports the new order's scratch, which is never more" (seed: u64) {
+test "restoring the order reports the new order's scratch, which is never more" (seed: u64) {
   message = each(random_message(seed, 12, 6), working_message(seed, 12, 20))
   FirstLayout { graph, offsets, .. } = first_layout(message) catch _ { return }
   found = schedule.solve(message, graph, offsets, message.listed_order())

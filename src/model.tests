@@ -211,7 +211,7 @@ test "the two models agree on small messages" (seed: u64) {
   expect best_sizes_of_large(message) == best_sizes(message)
 }
 
-test "they agree on messages with working values, checks and waits" (seed: u64) {
+test "the two models agree on messages with working values, checks and waits" (seed: u64) {
   message = working_message(seed, 3, 5)
   expect best_sizes_of_large(message) == best_sizes(message)
 }

@@ -4,7 +4,7 @@ import ./drawn { random_message, working_message }
 import ./model
 import ./samples { FirstLayout, first_layout }
 
-test "it finds an order just when the limit allows one" (seed: u64) {
+test "the search for an order finds one just when the limit allows one" (seed: u64) {
   message = each(random_message(seed, 5, 4), working_message(seed, 5, 6))
   FirstLayout { graph, offsets, .. } = first_layout(message) catch _ { return }
   var search = OrderSearch.new(message, graph, 1_000_000)
@@ -21,7 +21,7 @@ test "it finds an order just when the limit allows one" (seed: u64) {
   expect plan.scratch_size == least
 }
 
-test "it stops when its budget is spent" {
+test "the search for an order stops when its budget is spent" {
   message = random_message(1, 5, 4)
   var search = OrderSearch.new(message, Graph.new(message), 0)
   expect search.find(0) fails OutOfWork {}

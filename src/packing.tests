@@ -20,7 +20,7 @@ expect pack(9, ["2 at 4", "2 at 3"]) fails :pins_overlap(1, 0)
 expect pack(9, ["5", "5"]) fails :too_large(10)
 expect pack(9, ["5", "1 at 4"]) fails :no_arrangement
 
-test "it backtracks when first fit fails, and says so if it runs out of time" {
+test "packing backtracks when first fit fails, and says so if it runs out of time" {
   expect pack(8, ["1 at 4", "3", "2", "2"]) == [4, 5, 0, 2]
   expect pack(8, ["1 at 4", "3", "2", "2"], budget: 0) fails :gave_up
 }
@@ -44,7 +44,7 @@ fn can_fit(sizes: [Int], rooms: [Int]) -> Bool {
   false
 }
 
-test "it finds an arrangement just when there is one" (items: [Small; 6], spaces: [Room; 3]) {
+test "packing finds an arrangement just when there is one" (items: [Small; 6], spaces: [Room; 3]) {
   sizes = items.map(size => Int(size)).sorted().reversed()
   var rooms = spaces.map(room => Int(room))
   memory = each(dead_ends.max_bytes, 300)  // With the second, it can remember just two dead ends.

@@ -22,7 +22,9 @@ test "a small message gets the least scratch, and then the shortest reply" (seed
   expect expected == (Int(checked.plan.scratch_size), Int(checked.plan.reply_size))
 }
 
-test "so does one with working values, checks and waits" (seed: u64) {
+test "working values, checks and waits get the least scratch, and then the shortest reply" (
+  seed: u64,
+) {
   message = working_message(seed, 3, each(2, 5))
   checked = plan_message(message, 1)
   expect checked.is_least_scratch
@@ -34,7 +36,7 @@ test "a plan that isn't the best is never called the least possible" {
   expect checked.is_least_scratch == (checked.plan.scratch_size == 0)
 }
 
-test "a large message with few layouts and orders gets the least scratch too" (seed: u64) {
+test "a large message with few layouts and orders gets the least scratch" (seed: u64) {
   message = planted_message(seed, each(narrow_shapes)).message
   checked = plan_message(message, 1)
   expect checked.is_least_scratch
@@ -99,7 +101,7 @@ test "a ring of up to 64 fields is known to need just its smallest, wherever tha
   expect checked.is_least_scratch and checked.plan.scratch_size == 2
 }
 
-test "a larger ring isn't" {
+test "a ring of 65 fields isn't said to get the least possible" {
   expect not plan_message(ring(65, each(0, 64)), 1).is_least_scratch
 }
 
@@ -124,7 +126,9 @@ fn expect_no_worse_than_hidden(planted: Planted) {
     <= model.scratch_for(planted.message, planted.offsets, planted.order)
 }
 
-test "they add nothing to the scratch that the pins need" (seed: u64) {
+test "free fields that fit where no step reads add nothing to the scratch that the pins need" (
+  seed: u64,
+) {
   (request_count, free_count, pin_count) = each((2, 70, 1), (70, 4, 3), (30, 30, 8))
   expect_no_worse_than_hidden(roomy_message(seed, request_count, free_count, pin_count))
 }
@@ -139,12 +143,12 @@ test "results that can go on their own inputs cost no scratch" (seed: u64) {
   expect_no_worse_than_hidden(in_place_message(seed, count, free_count, pin_count))
 }
 
-test "so they do between many pins, whose holes they fill exactly" {
+test "results on their own inputs cost no scratch when they fill the holes between many pins" {
   expect_no_worse_than_hidden(in_place_message(u64(each(0..5)), 60, 4, 20))
 }
 
 // Fitting the largest fields first puts two of 8 bytes in a hole, and then gives up.
-test "they get their plan even where fitting the fields between the pins gives up" {
+test "results go on their own inputs even where fitting them between the pins gives up" {
   var lines = ""
   for hole in 0..16 {
     for at, (size, offset) in [(8, 0), (6, 8), (6, 14)] {
@@ -259,7 +263,7 @@ test "steps run out of turn only where that saves scratch" (seed: u64) {
   expect_no_needless_reordering(message) catch Problem(_) { return }
 }
 
-test "that holds for many steps or fields, where the search doesn't finish" {
+test "steps run out of turn only to save scratch, even where the search doesn't finish" {
   (max_fields, step_count) = each((20, 30), (20, 64), (20, 65), (200, 12))
   for seed in u64(0)..8 {
     expect_no_needless_reordering(working_message(seed, max_fields, step_count))
@@ -286,7 +290,9 @@ test "a reply has gaps only if forbidding them would take more scratch" {
   expect with_gaps >= 5
 }
 
-test "or would leave no plan, as it may with pins" (seed: u64) {
+test "a reply with pins has gaps only if forbidding them takes more scratch or leaves no plan" (
+  seed: u64,
+) {
   message = random_message(seed, 24, 8)
   plan = plan_message(message, 1).plan catch Problem(_) { return }
   if plan.reply_size == field_bytes(message) { return }
@@ -325,6 +331,6 @@ test "a higher effort keeps up with the usual one, and still has no needless gap
   }
 }
 
-test "that holds where only the usual effort can close the higher one's gaps" {
+test "a higher effort has no needless gaps, even where only the usual effort can close them" {
   expect_higher_effort_keeps_up(loose_message(323, 14, 4))
 }

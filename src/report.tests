@@ -194,7 +194,7 @@ test "the printed plan builds the reply within the printed sizes" (seed: u64) {
   plan_and_follow(random_message(seed, 8, 6)) catch Problem(_) { return }
 }
 
-test "so does one that moves a field within scratch" {
+test "a printed plan that moves a field within scratch builds the reply" {
   message = message_from(8, """
     request a 2; request b 2; request c 3
     reply x 2 at 0; reply y 2 at 2; reply z 3 at 4; reply w 1 at 7
@@ -203,7 +203,7 @@ test "so does one that moves a field within scratch" {
   expect plan_and_follow(message).contains("move b: scratch[2..4] -> scratch[0..2]")
 }
 
-test "so does one whose move overlaps itself" {
+test "a printed plan whose move overlaps itself builds the reply" {
   message = message_from(8, """
     request a 1; request b 3; request c 2
     reply x 1 at 0; reply y 3 at 1; reply z 2 at 4; reply w 1 at 7
@@ -212,7 +212,7 @@ test "so does one whose move overlaps itself" {
   expect plan_and_follow(message).contains("move b: scratch[1..4] -> scratch[0..3]")
 }
 
-test "so do large ones, with many moves between them" {
+test "large printed plans build their replies, with many fields moved" {
   var moves = 0
   for seed in 0..20 {
     message = planted_message(u64(seed), Shape { fields: 40, free: 2, lanes: 2, saved: 40 }).message
@@ -222,11 +222,11 @@ test "so do large ones, with many moves between them" {
   expect moves >= 20
 }
 
-test "so do plans with working values, checks and waits" (seed: u64) {
+test "printed plans with working values, checks and waits build their replies" (seed: u64) {
   plan_and_follow(working_message(seed, 8, each(3, 12)))
 }
 
-test "so do large ones, in which many working values are moved" {
+test "large printed plans build their replies, with many working values moved" {
   var moves = 0
   for seed in 0..20 {
     message = working_message(u64(seed), 20, 80)
@@ -249,7 +249,7 @@ test "secrets are wiped when they're due, and nothing else in the plan changes" 
   _ = follow_with_secrets(seed, random_message(seed, 8, 6)) catch Problem(_) { return }
 }
 
-test "so they are in large plans, in which many secrets are moved" {
+test "secrets are wiped when they're due in large plans, in which many are moved" {
   var moves = 0
   for seed in u64(0)..20 {
     crowded = planted_message(seed, Shape { fields: 40, free: 2, lanes: 2, saved: 40 }).message

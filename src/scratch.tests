@@ -10,7 +10,7 @@ test "a gap that's large enough is reused" {
   expect scratch.allocate(9, 3) == (2, [])
 }
 
-test "it moves as few bytes as it can" {
+test "as few bytes as possible are moved to make room" {
   var scratch = holding(9, [1, 5, 1, 1, 1])
   for offset in [0, 6, 8] { scratch.free(offset) }
   expect scratch.allocate(9, 2) == (7, [Move { value: 3, from: 7, to: 6 }])

@@ -15,7 +15,7 @@ test "the free fields go in gaps and over unread fields, as low as they can" {
   expect lay_out(message) == [2, 8, 12, 7]
 }
 
-test "if they don't fit there, they go against the reply's limit" {
+test "free fields that don't fit where no step reads go against the reply's limit" {
   message = message_from(20, """
     max_reply 10; request a 6
     reply x 3; reply y 2; reply pin 1 at 9; step s: a -> x y pin
@@ -23,7 +23,7 @@ test "if they don't fit there, they go against the reply's limit" {
   expect lay_out(message) == [6, 4, 9]
 }
 
-test "it gives a valid layout just when there is one" (seed: u64) {
+test "a valid layout in the spare room is found just when the reply fits" (seed: u64) {
   message = random_message(seed, 8, 6)
   holes = packing.holes(message) catch _ { return }
   found = lay_out(message)
@@ -60,7 +60,7 @@ test "a result doesn't go on an input that it can't have to itself" {
   expect layout is some(found) and found[0] == 0
 }
 
-test "there's no such layout if no one stretch holds the others" {
+test "there's no in-place layout if no one stretch holds the other free fields" {
   message = message_from(5, "request a 1 at 2; reply x 2; reply y 2; step s: a -> x y")
   expect lay_out_in_place(message) is none
 }
