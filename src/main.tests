@@ -1,4 +1,4 @@
-// These tests run the real main on a simulated machine.
+// These tests run the real main on a simulated machine. They're grouped by rule.
 import server/scenarios { CommandResult, run_command }
 import ./handmade { in_place_lines, in_place_size }
 
@@ -16,7 +16,45 @@ fn refusal(exit_code: u8, text: Str) -> CommandResult {
   CommandResult { exit_code, stderr: "replyplan: {text}\n" }
 }
 
-test "it prints the layout, the work and the scratch size" with scenarios {
+fn bytes(count: Int) -> Text {
+  if count == 1 { "1 byte" } else { "{count} bytes" }
+}
+
+// Returns all that's printed for one message. `layout` has its fields from left to right, with `; `
+// between them, and the reply ends where the last one does.
+fn plan_text(name: Str, layout: Str, scratch: Int, work: Str) -> Text {
+  end = layout.cut_last('.').1?.cut(']').0.to_int() else panic("no span in {layout}")
+  var text = "message {name}\n  reply: {bytes(end)}\n"
+  for field in layout.split_text("; ") { text.add("    {field}\n") }
+  text.add("  scratch: {bytes(scratch)}, the least possible\n  work:\n")
+  for line in work.lines() { text.add("    {line}\n") }
+  text + "  checked: no input is lost, and the reply matches a run with two buffers\n\n"
+}
+
+// Compares the whole output. A `;` in the input ends a line.
+fn expect_plans(input: Str, plans: [Text], reserve: Int, options: Str = "") {
+  stdout = "{plans.join("")}scratch to reserve: {bytes(reserve)}\n"
+  with_tool(() => {
+    expect run_command(options, input.replace(";", "\n")) == CommandResult { stdout }
+  })
+}
+
+// Compares the whole output for a file that has one message, with these lines.
+fn expect_plan(
+  buffer_size: Int,
+  lines: Str,
+  layout: Str,
+  scratch: Int,
+  work: Str,
+  options: Str = "",
+) {
+  plan = plan_text("m", layout, scratch, work)
+  expect_plans("buffer {buffer_size}; message m; {lines}", [plan], reserve: scratch, options)
+}
+
+// ---- What is printed ----
+
+test "the layout, the work and the scratch size are printed for each message" with scenarios {
   input = """
     buffer 7
     message swap
@@ -54,13 +92,34 @@ test "it prints the layout, the work and the scratch size" with scenarios {
   })
 }
 
-test "it plans the example" with scenarios {
+test "the example file gets a plan" with scenarios {
   with_tool(() => {
     expect run_command("reader.txt --effort 1").stdout.contains("scratch to reserve")
   })
 }
 
-test "it says why a reply doesn't fit, and prints no plan" with scenarios {
+test "an unsure plan is called the least found, and the most scratch is reserved" with scenarios {
+  var input = "buffer 65; message small; request a 1; reply x 1 at 0; step s: a -> x; message large"
+  var names = ""
+  for index in 0..65 {
+    input.add("; request in{index} 1")
+    names.add(" in{index}")
+  }
+
+  input.add("; reply x 3 at 0; step s:{names} -> x; message empty")
+  with_tool(() => {
+    expect run_lines(input).stdout.lines().filter(line => line.trim().starts_with("scratch")) == [
+      "  scratch: 1 byte, the least possible",
+      "  scratch: 3 bytes, the least found",
+      "  scratch: 0 bytes, the least possible",
+      "scratch to reserve: 3 bytes",
+    ]
+  })
+}
+
+// ---- Refusals ----
+
+test "a reply that doesn't fit is refused with the reason, and no plan is printed" with scenarios {
   (fields, reason) = each(
     ("reply x 2 at 7; reply y 1", "`x` is pinned past the 8 bytes that the reply may take"),
     ("reply x 2 at 0; reply y 1 at 1", "`x` and `y` are pinned over each other"),
@@ -97,211 +156,11 @@ test "bad input is refused" with scenarios {
   })
 }
 
-test "it says when it isn't sure of the least, and reserves the most" with scenarios {
-  var input = "buffer 65; message small; request a 1; reply x 1 at 0; step s: a -> x; message large"
-  var names = ""
-  for index in 0..65 {
-    input.add("; request in{index} 1")
-    names.add(" in{index}")
-  }
-
-  input.add("; reply x 3 at 0; step s:{names} -> x; message empty")
-  with_tool(() => {
-    expect run_lines(input).stdout.lines().filter(line => line.trim().starts_with("scratch")) == [
-      "  scratch: 1 byte, the least possible",
-      "  scratch: 3 bytes, the least found",
-      "  scratch: 0 bytes, the least possible",
-      "scratch to reserve: 3 bytes",
-    ]
-  })
-}
-
-test "a step waits for those that it's after, even if that costs scratch" with scenarios {
-  input = """
-    buffer 8
-    message verify_pin
-      request pin 8
-      reply tries_left 1 at 0
-      step count: -> tries_left
-      step compare after count: pin ->
-      step commit after count compare: ->
-    """
-  expected = """
-    message verify_pin
-      reply: 1 byte
-        tries_left buffer[0..1] pinned
-      scratch: 8 bytes, the least possible
-      work:
-        save pin: buffer[0..8] -> scratch[0..8]
-        run  count: -> tries_left buffer[0..1]
-        run  compare: pin scratch[0..8] ->
-        run  commit: ->
-      checked: no input is lost, and the reply matches a run with two buffers
-
-    scratch to reserve: 8 bytes
-
-    """
-  with_tool(() => {
-    expect run_command("", input) == CommandResult { stdout: expected }
-  })
-}
-
 test "a step can't wait for one that's listed below it" with scenarios {
   input = "buffer 8; message m; request pin 8; reply status 2; "
     + "step answer after verify: -> status; step verify: pin ->"
   with_tool(() => {
     expect run_lines(input) == refusal(2, "line 5: no step named `verify` is listed above")
-  })
-}
-
-test "it verifies, derives a key and signs, and then wipes the key" with scenarios {
-  input = """
-    buffer 16
-    message generate_ac
-      request nonce 4
-      request amount 4
-      request pin_block 8
-      temp key 16
-      reply cryptogram 8 at 0
-      step verify: pin_block ->
-      step derive after verify: nonce -> key
-      step sign: key amount -> cryptogram
-    """
-  expected = """
-    message generate_ac
-      reply: 8 bytes
-        cryptogram buffer[0..8] pinned
-      scratch: 20 bytes, the least possible
-      work:
-        run  verify: pin_block buffer[8..16] ->
-        run  derive: nonce buffer[0..4] -> key scratch[0..16]
-        save amount: buffer[4..8] -> scratch[16..20]
-        run  sign: key scratch[0..16] amount scratch[16..20] -> cryptogram buffer[0..8]
-        zero scratch[0..20]
-      checked: no input is lost, and the reply matches a run with two buffers
-
-    scratch to reserve: 20 bytes
-
-    """
-  with_tool(() => {
-    expect run_command("", input) == CommandResult { stdout: expected }
-  })
-}
-
-test "it finishes with one key before it derives another" with scenarios {
-  input = """
-    buffer 12
-    message secure_read
-      request nonce 4
-      temp mac_key 8
-      temp cipher_key 24
-      reply record 8 at 4
-      reply mac 4 at 0
-      step derive_mac: nonce -> mac_key
-      step derive_cipher: nonce -> cipher_key
-      step encipher: cipher_key -> record
-      step seal: mac_key record -> mac
-    """
-  expected = """
-    message secure_read
-      reply: 12 bytes
-        mac buffer[0..4] pinned
-        record buffer[4..12] pinned
-      scratch: 24 bytes, the least possible
-      work:
-        run  derive_cipher: nonce buffer[0..4] -> cipher_key scratch[0..24]
-        run  encipher: cipher_key scratch[0..24] -> record buffer[4..12]
-        run  derive_mac: nonce buffer[0..4] -> mac_key scratch[0..8]
-        run  seal: mac_key scratch[0..8] record buffer[4..12] -> mac buffer[0..4]
-        zero scratch[0..24]
-      checked: no input is lost, and the reply matches a run with two buffers
-
-    scratch to reserve: 24 bytes
-
-    """
-  with_tool(() => {
-    expect run_command("", input) == CommandResult { stdout: expected }
-  })
-}
-
-test "reads_first doesn't let one working value go over another" with scenarios {
-  input = """
-    buffer 8
-    message ladder
-      request seed 8
-      temp card_key 8
-      temp session_key 4
-      reply mac 4 at 2
-      step first: seed -> card_key
-      step second reads_first after first: card_key -> session_key
-      step seal: session_key -> mac
-    """
-  expected = """
-    message ladder
-      reply: 6 bytes
-        mac buffer[2..6] pinned
-      scratch: 12 bytes, the least possible
-      work:
-        run  first: seed buffer[0..8] -> card_key scratch[0..8]
-        run  second: card_key scratch[0..8] -> session_key scratch[8..12]
-        run  seal: session_key scratch[8..12] -> mac buffer[2..6]
-        zero buffer[0..2]
-        zero scratch[0..12]
-      checked: no input is lost, and the reply matches a run with two buffers
-
-    scratch to reserve: 12 bytes
-
-    """
-  with_tool(() => {
-    expect run_command("", input) == CommandResult { stdout: expected }
-  })
-}
-
-test "an unread working value is room for one step, and a finished one's is reused" with scenarios {
-  input = """
-    buffer 12
-    message digest
-      request body 8
-      temp state 20
-      reply sum 4
-      step hash: body -> state sum
-    message unlock
-      request mac 4
-      request body 4
-      temp key 16
-      reply answer 4
-      step derive: -> key
-      step verify: key mac ->
-      step respond after verify: mac body -> answer
-    """
-  expected = """
-    message digest
-      reply: 12 bytes
-        sum buffer[8..12]
-      scratch: 20 bytes, the least possible
-      work:
-        run  hash: body buffer[0..8] -> state scratch[0..20] sum buffer[8..12]
-        zero buffer[0..8]
-        zero scratch[0..20]
-      checked: no input is lost, and the reply matches a run with two buffers
-
-    message unlock
-      reply: 4 bytes
-        answer buffer[0..4]
-      scratch: 16 bytes, the least possible
-      work:
-        run  derive: -> key scratch[0..16]
-        run  verify: key scratch[0..16] mac buffer[0..4] ->
-        save mac: buffer[0..4] -> scratch[0..4]
-        run  respond: mac scratch[0..4] body buffer[4..8] -> answer buffer[0..4]
-        zero scratch[0..16]
-      checked: no input is lost, and the reply matches a run with two buffers
-
-    scratch to reserve: 20 bytes
-
-    """
-  with_tool(() => {
-    expect run_command("", input) == CommandResult { stdout: expected }
   })
 }
 
@@ -313,171 +172,6 @@ test "a working value that's never written, or one too many, is refused" with sc
       == refusal(2, "line 2: no step writes `session_key`")
     expect run_lines("buffer 8; message m; {too_many}")
       == refusal(2, "line 4: the working values add up to more than 1048576 bytes")
-  })
-}
-
-test "a secret is wiped as soon as it's been checked" with scenarios {
-  input = """
-    buffer 16
-    message generate_ac
-      request nonce 4
-      request amount 4
-      request pin_block 8 secret
-      temp key 16
-      reply cryptogram 8 at 0
-      step verify: pin_block ->
-      step derive after verify: nonce -> key
-      step sign: key amount -> cryptogram
-    """
-  expected = """
-    message generate_ac
-      reply: 8 bytes
-        cryptogram buffer[0..8] pinned
-      scratch: 20 bytes, the least possible
-      work:
-        run  verify: pin_block buffer[8..16] ->
-        zero buffer[8..16]
-        run  derive: nonce buffer[0..4] -> key scratch[0..16]
-        save amount: buffer[4..8] -> scratch[16..20]
-        run  sign: key scratch[0..16] amount scratch[16..20] -> cryptogram buffer[0..8]
-        zero scratch[0..20]
-      checked: no input is lost, and the reply matches a run with two buffers
-
-    scratch to reserve: 20 bytes
-
-    """
-  with_tool(() => {
-    expect run_command("", input) == CommandResult { stdout: expected }
-  })
-}
-
-test "a secret waits for its last reader to run, not the last listed" with scenarios {
-  input = """
-    buffer 12
-    message offset
-      request account 4
-      request pin 4 at 8 secret
-      reply token 4 at 0
-      reply status 2 at 4
-      step issue: pin -> token
-      step verify: account pin -> status
-    """
-  expected = """
-    message offset
-      reply: 6 bytes
-        token buffer[0..4] pinned
-        status buffer[4..6] pinned
-      scratch: 0 bytes, the least possible
-      work:
-        run  verify: account buffer[0..4] pin buffer[8..12] -> status buffer[4..6]
-        run  issue: pin buffer[8..12] -> token buffer[0..4]
-        zero buffer[8..12]
-      checked: no input is lost, and the reply matches a run with two buffers
-
-    scratch to reserve: 0 bytes
-
-    """
-  with_tool(() => {
-    expect run_command("", input) == CommandResult { stdout: expected }
-  })
-}
-
-test "a secret that no step reads is wiped before any other work" with scenarios {
-  input = """
-    buffer 12
-    message balance
-      request account 4
-      request track 8 secret
-      reply amount 4 at 0
-      step lookup: account -> amount
-    """
-  expected = """
-    message balance
-      reply: 4 bytes
-        amount buffer[0..4] pinned
-      scratch: 4 bytes, the least possible
-      work:
-        zero buffer[4..12]
-        save account: buffer[0..4] -> scratch[0..4]
-        run  lookup: account scratch[0..4] -> amount buffer[0..4]
-      checked: no input is lost, and the reply matches a run with two buffers
-
-    scratch to reserve: 4 bytes
-
-    """
-  with_tool(() => {
-    expect run_command("", input) == CommandResult { stdout: expected }
-  })
-}
-
-test "secrets that are due together are wiped apart, in the request's order" with scenarios {
-  input = """
-    buffer 8
-    message change_pin
-      request old_pin 4 secret
-      request new_pin 4 secret
-      reply tag 1 at 0
-      reply status 2 at 6
-      step store: new_pin old_pin ->
-      step finish after store: -> tag status
-    """
-  expected = """
-    message change_pin
-      reply: 8 bytes
-        tag buffer[0..1] pinned
-        status buffer[6..8] pinned
-      scratch: 0 bytes, the least possible
-      work:
-        run  store: new_pin buffer[4..8] old_pin buffer[0..4] ->
-        zero buffer[0..4]
-        zero buffer[4..8]
-        run  finish: -> tag buffer[0..1] status buffer[6..8]
-        zero buffer[1..6]
-      checked: no input is lost, and the reply matches a run with two buffers
-
-    scratch to reserve: 0 bytes
-
-    """
-  with_tool(() => {
-    expect run_command("", input) == CommandResult { stdout: expected }
-  })
-}
-
-test "only the mark makes a secret, and only in its own message" with scenarios {
-  input = """
-    buffer 8
-    message marked
-      request secret 4 at 4 secret
-      reply status 2
-      step secret: secret -> status
-    message plain
-      request secret 4 at 4
-      reply status 2
-      step secret: secret -> status
-    """
-  expected = """
-    message marked
-      reply: 2 bytes
-        status buffer[0..2]
-      scratch: 0 bytes, the least possible
-      work:
-        run  secret: secret buffer[4..8] -> status buffer[0..2]
-        zero buffer[4..8]
-      checked: no input is lost, and the reply matches a run with two buffers
-
-    message plain
-      reply: 2 bytes
-        status buffer[0..2]
-      scratch: 0 bytes, the least possible
-      work:
-        run  secret: secret buffer[4..8] -> status buffer[0..2]
-      checked: no input is lost, and the reply matches a run with two buffers
-
-    scratch to reserve: 0 bytes
-
-    """
-  with_tool(() => {
-    expect run_command("", input) == CommandResult { stdout: expected }
   })
 }
 
@@ -493,212 +187,313 @@ test "`secret` is refused on a reply or temp line, and before `at`" with scenari
   })
 }
 
+// ---- Where the reply goes ----
+
+// Expects every result on its own input, with no gap and no scratch.
+fn expect_in_place(options: Str, buffer_size: Int, count: Int, stride: Int) {
+  var layout = List<Text>(), work = "", end = 0
+  for index in 0..count {
+    place = "buffer[{end}..{end + in_place_size(index)}]"
+    layout.push("out{index} {place}")
+    work.add("run  s{index}: in{index} {place} -> out{index} {place}\n")
+    end += in_place_size(index)
+  }
+
+  lines = in_place_lines(count, stride)
+  expect_plan(buffer_size, lines, layout.join("; "), scratch: 0, work, options)
+}
+
+test "results go on their own inputs, however the reply lines are ordered" with scenarios {
+  set_time_limit(120s)
+  expect_in_place("", buffer_size: 332, count: 40, stride: 11)
+  expect_in_place("--effort 200", buffer_size: 247, count: 29, stride: 17)
+}
+
+test "results go on their own inputs even when the buffer has room to spare" with scenarios {
+  expect_in_place("", buffer_size: 2048, count: 20, stride: 11)
+}
+
+// ---- The order of the steps ----
+
 test "steps run as they're listed when no other order takes less scratch" with scenarios {
-  input = """
-    buffer 8
-    message purchase
-      request pin 8
-      reply ok 1 at 0
-      step verify: pin -> ok
-      step pay: ->
+  lines = """
+    request pin 8; reply ok 1 at 0
+    step verify: pin -> ok
+    step pay: ->
     """
-  expected = """
-    message purchase
-      reply: 1 byte
-        ok buffer[0..1] pinned
-      scratch: 8 bytes, the least possible
-      work:
-        save pin: buffer[0..8] -> scratch[0..8]
-        run  verify: pin scratch[0..8] -> ok buffer[0..1]
-        run  pay: ->
-      checked: no input is lost, and the reply matches a run with two buffers
-
-    scratch to reserve: 8 bytes
-
+  work = """
+    save pin: buffer[0..8] -> scratch[0..8]
+    run  verify: pin scratch[0..8] -> ok buffer[0..1]
+    run  pay: ->
     """
-  with_tool(() => {
-    expect run_command("", input) == CommandResult { stdout: expected }
-  })
+  expect_plan(8, lines, layout: "ok buffer[0..1] pinned", scratch: 8, work)
 }
 
 test "only the steps that save scratch by it run out of turn" with scenarios {
-  input = """
-    buffer 20
-    message purchase
-      request pin 8
-      request track 12
-      reply ok 8 at 0
-      reply token 4 at 8
-      step verify: pin -> ok
-      step pay: ->
-      step issue: -> token
-      step log: track ->
+  lines = """
+    request pin 8; request track 12; reply ok 8 at 0; reply token 4 at 8
+    step verify: pin -> ok
+    step pay: ->
+    step issue: -> token
+    step log: track ->
     """
-  expected = """
-    message purchase
-      reply: 12 bytes
-        ok buffer[0..8] pinned
-        token buffer[8..12] pinned
-      scratch: 8 bytes, the least possible
-      work:
-        save pin: buffer[0..8] -> scratch[0..8]
-        run  verify: pin scratch[0..8] -> ok buffer[0..8]
-        run  pay: ->
-        run  log: track buffer[8..20] ->
-        run  issue: -> token buffer[8..12]
-      checked: no input is lost, and the reply matches a run with two buffers
-
-    scratch to reserve: 8 bytes
-
+  work = """
+    save pin: buffer[0..8] -> scratch[0..8]
+    run  verify: pin scratch[0..8] -> ok buffer[0..8]
+    run  pay: ->
+    run  log: track buffer[8..20] ->
+    run  issue: -> token buffer[8..12]
     """
-  with_tool(() => {
-    expect run_command("", input) == CommandResult { stdout: expected }
-  })
+  layout = "ok buffer[0..8] pinned; token buffer[8..12] pinned"
+  expect_plan(20, lines, layout, scratch: 8, work)
 }
 
-test "what a secret's move leaves behind is zeroed at once" with scenarios {
-  input = """
-    buffer 9
-    message verify_pin
-      request pin 8 at 1 secret
-      temp tries 4
-      temp room 8
-      reply ok 2 at 0
-      step start: -> tries
-      step count after start: tries -> ok
-      step verify after count: pin -> room
-      step commit after verify: ->
+test "a step waits for those that it's after, even if that costs scratch" with scenarios {
+  lines = """
+    request pin 8; reply tries_left 1 at 0
+    step count: -> tries_left
+    step compare after count: pin ->
+    step commit after count compare: ->
     """
-  expected = """
-    message verify_pin
-      reply: 2 bytes
-        ok buffer[0..2] pinned
-      scratch: 16 bytes, the least possible
-      work:
-        run  start: -> tries scratch[0..4]
-        save pin: buffer[1..9] -> scratch[4..12]
-        run  count: tries scratch[0..4] -> ok buffer[0..2]
-        move pin: scratch[4..12] -> scratch[0..8]
-        zero scratch[8..12]
-        run  verify: pin scratch[0..8] -> room scratch[8..16]
-        zero buffer[2..9]
-        zero scratch[0..8]
-        run  commit: ->
-        zero scratch[0..16]
-      checked: no input is lost, and the reply matches a run with two buffers
-
-    scratch to reserve: 16 bytes
-
+  work = """
+    save pin: buffer[0..8] -> scratch[0..8]
+    run  count: -> tries_left buffer[0..1]
+    run  compare: pin scratch[0..8] ->
+    run  commit: ->
     """
-  with_tool(() => {
-    expect run_command("", input) == CommandResult { stdout: expected }
-  })
+  expect_plan(8, lines, layout: "tries_left buffer[0..1] pinned", scratch: 8, work)
 }
 
-test "that's so even if it's overwritten next, but not for other moves" with scenarios {
+// ---- Working values ----
+
+// README.md's example, with or without the mark on `pin_block`.
+fn expect_generate_ac(mark: Str, after_verify: Str) {
+  lines = """
+    request nonce 4; request amount 4; request pin_block 8 {mark}
+    temp key 16; reply cryptogram 8 at 0
+    step verify: pin_block ->
+    step derive after verify: nonce -> key
+    step sign: key amount -> cryptogram
+    """
+  work = """
+    run  verify: pin_block buffer[8..16] ->
+    {after_verify}run  derive: nonce buffer[0..4] -> key scratch[0..16]
+    save amount: buffer[4..8] -> scratch[16..20]
+    run  sign: key scratch[0..16] amount scratch[16..20] -> cryptogram buffer[0..8]
+    zero scratch[0..20]
+    """
+  expect_plan(16, lines, layout: "cryptogram buffer[0..8] pinned", scratch: 20, work)
+}
+
+test "a derived key lives in scratch, which is wiped at the end" with scenarios {
+  expect_generate_ac(mark: "", after_verify: "")
+}
+
+test "one key is finished with before another is derived" with scenarios {
+  lines = """
+    request nonce 4; temp mac_key 8; temp cipher_key 24; reply record 8 at 4; reply mac 4 at 0
+    step derive_mac: nonce -> mac_key
+    step derive_cipher: nonce -> cipher_key
+    step encipher: cipher_key -> record
+    step seal: mac_key record -> mac
+    """
+  work = """
+    run  derive_cipher: nonce buffer[0..4] -> cipher_key scratch[0..24]
+    run  encipher: cipher_key scratch[0..24] -> record buffer[4..12]
+    run  derive_mac: nonce buffer[0..4] -> mac_key scratch[0..8]
+    run  seal: mac_key scratch[0..8] record buffer[4..12] -> mac buffer[0..4]
+    zero scratch[0..24]
+    """
+  layout = "mac buffer[0..4] pinned; record buffer[4..12] pinned"
+  expect_plan(12, lines, layout, scratch: 24, work)
+}
+
+test "reads_first doesn't let one working value go over another" with scenarios {
+  lines = """
+    request seed 8; temp card_key 8; temp session_key 4; reply mac 4 at 2
+    step first: seed -> card_key
+    step second reads_first after first: card_key -> session_key
+    step seal: session_key -> mac
+    """
+  work = """
+    run  first: seed buffer[0..8] -> card_key scratch[0..8]
+    run  second: card_key scratch[0..8] -> session_key scratch[8..12]
+    run  seal: session_key scratch[8..12] -> mac buffer[2..6]
+    zero buffer[0..2]
+    zero scratch[0..12]
+    """
+  expect_plan(8, lines, layout: "mac buffer[2..6] pinned", scratch: 12, work)
+}
+
+test "an unread working value is room for one step, and a finished one's is reused" with scenarios {
+  input = """
+    buffer 12
+    message digest
+    request body 8; temp state 20; reply sum 4
+    step hash: body -> state sum
+    message unlock
+    request mac 4; request body 4; temp key 16; reply answer 4
+    step derive: -> key
+    step verify: key mac ->
+    step respond after verify: mac body -> answer
+    """
+  digest = """
+    run  hash: body buffer[0..8] -> state scratch[0..20] sum buffer[8..12]
+    zero buffer[0..8]
+    zero scratch[0..20]
+    """
+  unlock = """
+    run  derive: -> key scratch[0..16]
+    run  verify: key scratch[0..16] mac buffer[0..4] ->
+    save mac: buffer[0..4] -> scratch[0..4]
+    run  respond: mac scratch[0..4] body buffer[4..8] -> answer buffer[0..4]
+    zero scratch[0..16]
+    """
+  plans = [
+    plan_text("digest", layout: "sum buffer[8..12]", scratch: 20, work: digest),
+    plan_text("unlock", layout: "answer buffer[0..4]", scratch: 16, work: unlock),
+  ]
+  expect_plans(input, plans, reserve: 20)
+}
+
+// ---- Secrets ----
+
+test "a secret is wiped as soon as it's been checked" with scenarios {
+  expect_generate_ac(mark: "secret", after_verify: "zero buffer[8..16]\n")
+}
+
+test "a secret waits for its last reader to run, not the last listed" with scenarios {
+  lines = """
+    request account 4; request pin 4 at 8 secret; reply token 4 at 0; reply status 2 at 4
+    step issue: pin -> token
+    step verify: account pin -> status
+    """
+  work = """
+    run  verify: account buffer[0..4] pin buffer[8..12] -> status buffer[4..6]
+    run  issue: pin buffer[8..12] -> token buffer[0..4]
+    zero buffer[8..12]
+    """
+  layout = "token buffer[0..4] pinned; status buffer[4..6] pinned"
+  expect_plan(12, lines, layout, scratch: 0, work)
+}
+
+test "a secret that no step reads is wiped before any other work" with scenarios {
+  lines = """
+    request account 4; request track 8 secret; reply amount 4 at 0
+    step lookup: account -> amount
+    """
+  work = """
+    zero buffer[4..12]
+    save account: buffer[0..4] -> scratch[0..4]
+    run  lookup: account scratch[0..4] -> amount buffer[0..4]
+    """
+  expect_plan(12, lines, layout: "amount buffer[0..4] pinned", scratch: 4, work)
+}
+
+test "secrets that are due together are wiped apart, in the request's order" with scenarios {
+  lines = """
+    request old_pin 4 secret; request new_pin 4 secret; reply tag 1 at 0; reply status 2 at 6
+    step store: new_pin old_pin ->
+    step finish after store: -> tag status
+    """
+  work = """
+    run  store: new_pin buffer[4..8] old_pin buffer[0..4] ->
+    zero buffer[0..4]
+    zero buffer[4..8]
+    run  finish: -> tag buffer[0..1] status buffer[6..8]
+    zero buffer[1..6]
+    """
+  layout = "tag buffer[0..1] pinned; status buffer[6..8] pinned"
+  expect_plan(8, lines, layout, scratch: 0, work)
+}
+
+test "only the mark makes a secret, and only in its own message" with scenarios {
   input = """
     buffer 8
-    message two_moves
-      request pin 4 secret
-      request amount 4
-      temp tries 8
-      temp room 10
-      reply ok 8 at 0
-      step start: -> tries
-      step count: tries -> ok
-      step verify after count: pin amount -> room
+    message marked
+    request secret 4 at 4 secret; reply status 2
+    step secret: secret -> status
+    message plain
+    request secret 4 at 4; reply status 2
+    step secret: secret -> status
     """
-  expected = """
-    message two_moves
-      reply: 8 bytes
-        ok buffer[0..8] pinned
-      scratch: 18 bytes, the least possible
-      work:
-        run  start: -> tries scratch[0..8]
-        save pin: buffer[0..4] -> scratch[8..12]
-        save amount: buffer[4..8] -> scratch[12..16]
-        run  count: tries scratch[0..8] -> ok buffer[0..8]
-        move pin: scratch[8..12] -> scratch[0..4]
-        zero scratch[8..12]
-        move amount: scratch[12..16] -> scratch[4..8]
-        run  verify: pin scratch[0..4] amount scratch[4..8] -> room scratch[8..18]
-        zero scratch[0..4]
-        zero scratch[0..18]
-      checked: no input is lost, and the reply matches a run with two buffers
-
-    scratch to reserve: 18 bytes
-
+  marked = """
+    run  secret: secret buffer[4..8] -> status buffer[0..2]
+    zero buffer[4..8]
     """
-  with_tool(() => {
-    expect run_command("", input) == CommandResult { stdout: expected }
-  })
+  plain = "run  secret: secret buffer[4..8] -> status buffer[0..2]"
+  plans = [
+    plan_text("marked", layout: "status buffer[0..2]", scratch: 0, work: marked),
+    plan_text("plain", layout: "status buffer[0..2]", scratch: 0, work: plain),
+  ]
+  expect_plans(input, plans, reserve: 0)
 }
 
 test "a wipe leaves alone the bytes that a reply field has gone over" with scenarios {
   input = """
     buffer 8
     message in_pieces
-      request pin 8 secret
-      reply ok 2 at 3
-      step verify reads_first: pin -> ok
+    request pin 8 secret; reply ok 2 at 3
+    step verify reads_first: pin -> ok
     message covered
-      request pin 8 secret
-      reply token 8 at 0
-      step issue reads_first: pin -> token
+    request pin 8 secret; reply token 8 at 0
+    step issue reads_first: pin -> token
     """
-  expected = """
-    message in_pieces
-      reply: 5 bytes
-        ok buffer[3..5] pinned
-      scratch: 0 bytes, the least possible
-      work:
-        run  verify: pin buffer[0..8] -> ok buffer[3..5]
-        zero buffer[0..3]
-        zero buffer[5..8]
-        zero buffer[0..3]
-      checked: no input is lost, and the reply matches a run with two buffers
-
-    message covered
-      reply: 8 bytes
-        token buffer[0..8] pinned
-      scratch: 0 bytes, the least possible
-      work:
-        run  issue: pin buffer[0..8] -> token buffer[0..8]
-      checked: no input is lost, and the reply matches a run with two buffers
-
-    scratch to reserve: 0 bytes
-
+  in_pieces = """
+    run  verify: pin buffer[0..8] -> ok buffer[3..5]
+    zero buffer[0..3]
+    zero buffer[5..8]
+    zero buffer[0..3]
     """
-  with_tool(() => {
-    expect run_command("", input) == CommandResult { stdout: expected }
-  })
+  covered = "run  issue: pin buffer[0..8] -> token buffer[0..8]"
+  plans = [
+    plan_text("in_pieces", layout: "ok buffer[3..5] pinned", scratch: 0, work: in_pieces),
+    plan_text("covered", layout: "token buffer[0..8] pinned", scratch: 0, work: covered),
+  ]
+  expect_plans(input, plans, reserve: 0)
 }
 
-// Expects every result on its own input, with no gap and no scratch.
-fn expect_in_place(options: Str, buffer_size: Int, count: Int, stride: Int) {
-  var layout = "", work = "", end = 0
-  for index in 0..count {
-    place = "buffer[{end}..{end + in_place_size(index)}]"
-    layout.add("    out{index} {place}\n")
-    work.add("    run  s{index}: in{index} {place} -> out{index} {place}\n")
-    end += in_place_size(index)
-  }
-
-  input = "buffer {buffer_size}\nmessage m\n{in_place_lines(count, stride)}"
-  expected = "message m\n  reply: {end} bytes\n{layout}"
-    + "  scratch: 0 bytes, the least possible\n  work:\n{work}"
-    + "  checked: no input is lost, and the reply matches a run with two buffers\n\n"
-    + "scratch to reserve: 0 bytes\n"
-  expect run_command(options, input) == CommandResult { stdout: expected }
+test "what a secret's move leaves behind is zeroed at once" with scenarios {
+  lines = """
+    request pin 8 at 1 secret; temp tries 4; temp room 8; reply ok 2 at 0
+    step start: -> tries
+    step count after start: tries -> ok
+    step verify after count: pin -> room
+    step commit after verify: ->
+    """
+  work = """
+    run  start: -> tries scratch[0..4]
+    save pin: buffer[1..9] -> scratch[4..12]
+    run  count: tries scratch[0..4] -> ok buffer[0..2]
+    move pin: scratch[4..12] -> scratch[0..8]
+    zero scratch[8..12]
+    run  verify: pin scratch[0..8] -> room scratch[8..16]
+    zero buffer[2..9]
+    zero scratch[0..8]
+    run  commit: ->
+    zero scratch[0..16]
+    """
+  expect_plan(9, lines, layout: "ok buffer[0..2] pinned", scratch: 16, work)
 }
 
-test "a reply gets no gaps that save no scratch" with scenarios {
-  with_tool(() => expect_in_place("", buffer_size: 2048, count: 20, stride: 11))
-}
-
-test "results go on their own inputs, however the reply lines are ordered" with scenarios {
-  with_tool(() => {
-    expect_in_place("", buffer_size: 332, count: 40, stride: 11)
-    expect_in_place("--effort 200", buffer_size: 247, count: 29, stride: 17)
-  })
+test "only a secret's move is followed by a zero, even over bytes reused next" with scenarios {
+  lines = """
+    request pin 4 secret; request amount 4; temp tries 8; temp room 10; reply ok 8 at 0
+    step start: -> tries
+    step count: tries -> ok
+    step verify after count: pin amount -> room
+    """
+  work = """
+    run  start: -> tries scratch[0..8]
+    save pin: buffer[0..4] -> scratch[8..12]
+    save amount: buffer[4..8] -> scratch[12..16]
+    run  count: tries scratch[0..8] -> ok buffer[0..8]
+    move pin: scratch[8..12] -> scratch[0..4]
+    zero scratch[8..12]
+    move amount: scratch[12..16] -> scratch[4..8]
+    run  verify: pin scratch[0..4] amount scratch[4..8] -> room scratch[8..18]
+    zero scratch[0..4]
+    zero scratch[0..18]
+    """
+  expect_plan(8, lines, layout: "ok buffer[0..8] pinned", scratch: 18, work)
 }

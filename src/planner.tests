@@ -22,9 +22,7 @@ test "a small message gets the least scratch, and then the shortest reply" (seed
   expect expected == (Int(checked.plan.scratch_size), Int(checked.plan.reply_size))
 }
 
-test "working values, checks and waits get the least scratch, and then the shortest reply" (
-  seed: u64,
-) {
+test "working values, checks and waits get the least scratch, then the shortest reply" (seed: u64) {
   message = working_message(seed, 3, each(2, 5))
   checked = plan_message(message, 1)
   expect checked.is_least_scratch
@@ -126,9 +124,7 @@ fn expect_no_worse_than_hidden(planted: Planted) {
     <= model.scratch_for(planted.message, planted.offsets, planted.order)
 }
 
-test "free fields that fit where no step reads add nothing to the scratch that the pins need" (
-  seed: u64,
-) {
+test "free fields that fit where no step reads add no scratch to what the pins need" (seed: u64) {
   (request_count, free_count, pin_count) = each((2, 70, 1), (70, 4, 3), (30, 30, 8))
   expect_no_worse_than_hidden(roomy_message(seed, request_count, free_count, pin_count))
 }
@@ -290,9 +286,7 @@ test "a reply has gaps only if forbidding them would take more scratch" {
   expect with_gaps >= 5
 }
 
-test "a reply with pins has gaps only if forbidding them takes more scratch or leaves no plan" (
-  seed: u64,
-) {
+test "a pinned reply has gaps only if forbidding them costs scratch or leaves no plan" (seed: u64) {
   message = random_message(seed, 24, 8)
   plan = plan_message(message, 1).plan catch Problem(_) { return }
   if plan.reply_size == field_bytes(message) { return }

@@ -24,9 +24,7 @@ test "the priority decides which field is saved" {
   expect schedule(crossed(), [3, 0], [1, 0]).0.cost.scratch == 3
 }
 
-test "the scheduler's score is that of a safe plan, and no worse than the priority order's" (
-  seed: u64,
-) {
+test "a schedule's score is a safe plan's, and no worse than the priority order's" (seed: u64) {
   message = each(random_message(seed, 12, 6), working_message(seed, 12, 20))
   FirstLayout { offsets, .. } = first_layout(message) catch _ { return }
   listed = message.listed_order()
