@@ -70,16 +70,43 @@ pub fn ladder_plan(session: Place = in_scratch(2), room: Place = in_scratch(4)) 
 }
 
 // Each step can put its result on its own input. Reply line j lists result `j * stride % count`.
-pub fn in_place_lines(count: Int, stride: Int) -> Text {
+// If they're chained, each step also reads the result of the one before.
+pub fn in_place_lines(count: Int, stride: Int, chained: Bool = false) -> Text {
   var request = "", reply = "", steps = ""
   for index in 0..count {
     result = index * stride % count
     request.add("request in{index} {in_place_size(index)}\n")
     reply.add("reply out{result} {in_place_size(result)}\n")
-    steps.add("step s{index} reads_first: in{index} -> out{index}\n")
+    earlier = if chained and index > 0 { " out{index - 1}" } else { "" }
+    steps.add("step s{index} reads_first: in{index}{earlier} -> out{index}\n")
   }
 
   request + reply + steps
 }
 
 pub fn in_place_size(index: Int) -> Int { 1 + index * 7 % 16 }
+
+// The sizes and offsets of the free fields in each of `records`.
+pub const record_fields: List<(Int, Int)> = [(8, 0), (6, 8), (6, 14)]
+
+// Each record of 22 bytes has three free fields, a spare byte and a pinned tag. Fitting the largest
+// fields first puts two of 8 bytes in a record, and then gives up. With `in_place`, each free field
+// is made from an input that's just where the field could go.
+pub fn records(count: Int, in_place: Bool) -> Text {
+  var lines = ""
+  for record in 0..count {
+    for at, (size, offset) in record_fields {
+      name = "{record}_{at}"
+      if in_place {
+        lines.add("request in{name} {size} at {22 * record + offset};")
+      }
+
+      reads = if in_place { " reads_first: in{name}" } else { ":" }
+      lines.add("reply out{name} {size}; step s{name}{reads} -> out{name};")
+    }
+
+    lines.add("reply tag{record} 1 at {22 * record + 21}; step t{record}: -> tag{record};")
+  }
+
+  lines
+}

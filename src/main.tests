@@ -1,8 +1,9 @@
 // These tests run the real main on a simulated machine. They're grouped by rule.
-import server/scenarios { CommandResult, run_command }
-import ./handmade { in_place_lines, in_place_size }
+import server/scenarios { CommandResult, run_command, write_file }
+import ./handmade { in_place_lines, in_place_size, record_fields, records }
 
 const reader: [u8] = embed "../examples/reader.txt"
+const checked = "  checked: no input is lost, and the reply matches a run with two buffers\n\n"
 
 fn with_tool(scene: fn()) {
   scenarios.run(main, autostart: false, files: [("reader.txt", reader.utf8_lossy())], scene)
@@ -28,7 +29,7 @@ fn plan_text(name: Str, layout: Str, scratch: Int, work: Str) -> Text {
   for field in layout.split_text("; ") { text.add("    {field}\n") }
   text.add("  scratch: {bytes(scratch)}, the least possible\n  work:\n")
   for line in work.lines() { text.add("    {line}\n") }
-  text + "  checked: no input is lost, and the reply matches a run with two buffers\n\n"
+  text + checked
 }
 
 // Compares the whole output. A `;` in the input ends a line.
@@ -117,6 +118,54 @@ test "an unsure plan is called the least found, and the most scratch is reserved
   })
 }
 
+test "a file may have comments, hex numbers, CR LF and an empty message" with scenarios {
+  source = """
+    # A reader with a 16-byte buffer.
+    buffer 0x10
+
+    message get_data  # The nonce is at the very end.
+      request tag 2
+      request nonce 0x4 at 0xc
+      reply value 0xa at 2
+      reply status 2 at 0x0
+      step fetch: tag nonce -> value
+      step finish: -> status
+
+    message reset
+
+    """
+  work = """
+    run  fetch: tag buffer[0..2] nonce buffer[12..16] -> value buffer[2..12]
+    run  finish: -> status buffer[0..2]
+    """
+  layout = "status buffer[0..2] pinned; value buffer[2..12] pinned"
+  stdout = plan_text("get_data", layout, scratch: 0, work)
+    + "message reset\n  reply: 0 bytes\n  scratch: 0 bytes, the least possible\n  work:\n"
+    + "{checked}scratch to reserve: 0 bytes\n"
+  with_tool(() => {
+    write_file("windows.txt", source.replace("\n", "\r\n"))
+    expect run_command("windows.txt") == CommandResult { stdout }
+  })
+}
+
+test "beyond 64 request fields, a plan that saves any is only the least found" with scenarios {
+  var request = "", inputs = "", sources = ""
+  for at in 0..65 {
+    request.add("request b{at} 1; ")
+    inputs.add(" b{at}")
+    sources.add(" b{at} {if at < 2 { "scratch" } else { "buffer" }}[{at}..{at + 1}]")
+  }
+
+  work = """
+    save b0: buffer[0..1] -> scratch[0..1]
+    save b1: buffer[1..2] -> scratch[1..2]
+    run  add:{sources} -> sum buffer[0..2]
+    """
+  input = "buffer 65; message checksum; {request}reply sum 2 at 0; step add:{inputs} -> sum"
+  plan = plan_text("checksum", layout: "sum buffer[0..2] pinned", scratch: 2, work)
+  expect_plans(input, [plan.replace("least possible", "least found")], reserve: 2)
+}
+
 // ---- Refusals ----
 
 test "a reply that doesn't fit is refused with the reason, and no plan is printed" with scenarios {
@@ -138,6 +187,28 @@ test "a reply that doesn't fit is refused with the reason, and no plan is printe
   })
 }
 
+test "a reply that can't fit around a pin stops an earlier message's plan too" with scenarios {
+  input = """
+    buffer 8
+    message ping; reply status 2; step accept: -> status
+    message issue; reply status 2 at 3; reply token 4; step make: -> status token
+    """
+  reason =
+    "its free fields can't be fitted around the pinned ones in the 8 bytes that the reply may take"
+  with_tool(() => {
+    expect run_command("", input.replace(";", "\n")) == refusal(1, "message issue: {reason}")
+  })
+}
+
+test "the planner may give up fitting fields between pins, even with bytes to spare"
+    with scenarios {
+  input = "buffer 264; message records; {records(12, in_place: false)}"
+  reason = "gave up fitting its free fields around the pinned ones; try a higher --effort"
+  with_tool(() => {
+    expect run_command("", input.replace(";", "\n")) == refusal(4, "message records: {reason}")
+  })
+}
+
 test "giving up isn't reported as not fitting" with scenarios {
   var input = "buffer 10101; message m; reply pin 1 at 5051; step s: -> pin"
   for index in 1..=100 {
@@ -153,6 +224,14 @@ test "bad input is refused" with scenarios {
     expect run_lines("buffer 8; message") == refusal(2, "line 2: expected `message NAME`")
     expect run_command("x") == refusal(2, "\"x\": no such file or folder")
     expect run_command("--effort 0").exit_code == 2
+  })
+}
+
+test "an effort of 0 is refused by the option's name" with scenarios {
+  with_tool(() => {
+    result =
+      run_command("--effort 0", "buffer 2\nmessage ping\nreply status 2\nstep accept: -> status")
+    expect result.exit_code == 2 and result.stdout == "" and result.stderr.contains("--effort")
   })
 }
 
@@ -189,17 +268,36 @@ test "`secret` is refused on a reply or temp line, and before `at`" with scenari
 
 // ---- Where the reply goes ----
 
+test "a reply gets a gap to avoid a save, unless max_reply forbids it" with scenarios {
+  lines = "request nonce 4; reply mac 4; step sign: nonce -> mac"
+  roomy = """
+    run  sign: nonce buffer[0..4] -> mac buffer[4..8]
+    zero buffer[0..4]
+    """
+  tight = """
+    save nonce: buffer[0..4] -> scratch[0..4]
+    run  sign: nonce scratch[0..4] -> mac buffer[0..4]
+    """
+  input = "buffer 8; message roomy; {lines}; message tight; max_reply 4; {lines}"
+  plans = [
+    plan_text("roomy", layout: "mac buffer[4..8]", scratch: 0, work: roomy),
+    plan_text("tight", layout: "mac buffer[0..4]", scratch: 4, work: tight),
+  ]
+  expect_plans(input, plans, reserve: 4)
+}
+
 // Expects every result on its own input, with no gap and no scratch.
-fn expect_in_place(options: Str, buffer_size: Int, count: Int, stride: Int) {
-  var layout = List<Text>(), work = "", end = 0
+fn expect_in_place(options: Str, buffer_size: Int, count: Int, stride: Int, chained: Bool = false) {
+  var layout = List<Text>(), work = "", earlier = "", end = 0
   for index in 0..count {
     place = "buffer[{end}..{end + in_place_size(index)}]"
     layout.push("out{index} {place}")
-    work.add("run  s{index}: in{index} {place} -> out{index} {place}\n")
+    work.add("run  s{index}: in{index} {place}{earlier} -> out{index} {place}\n")
+    if chained { earlier = " out{index} {place}" }
     end += in_place_size(index)
   }
 
-  lines = in_place_lines(count, stride)
+  lines = in_place_lines(count, stride, chained)
   expect_plan(buffer_size, lines, layout.join("; "), scratch: 0, work, options)
 }
 
@@ -211,6 +309,29 @@ test "results go on their own inputs, however the reply lines are ordered" with 
 
 test "results go on their own inputs even when the buffer has room to spare" with scenarios {
   expect_in_place("", buffer_size: 2048, count: 20, stride: 11)
+}
+
+test "a result goes on its own input even if its step reads an earlier result" with scenarios {
+  expect_in_place("", buffer_size: 332, count: 40, stride: 11, chained: true)
+}
+
+test "results go on their own inputs where fitting them between pins gives up" with scenarios {
+  var layout = List<Text>(), work = "", gaps = ""
+  for record in 0..12 {
+    start = 22 * record
+    for at, (size, offset) in record_fields {
+      (name, place) = ("{record}_{at}", "buffer[{start + offset}..{start + offset + size}]")
+      layout.push("out{name} {place}")
+      work.add("run  s{name}: in{name} {place} -> out{name} {place}\n")
+    }
+
+    tag = "tag{record} buffer[{start + 21}..{start + 22}]"
+    layout.push("{tag} pinned")
+    work.add("run  t{record}: -> {tag}\n")
+    gaps.add("zero buffer[{start + 20}..{start + 21}]\n")
+  }
+
+  expect_plan(264, records(12, in_place: true), layout.join("; "), scratch: 0, work + gaps)
 }
 
 // ---- The order of the steps ----

@@ -1,6 +1,6 @@
 import random
 import ./drawn { loose_message, random_message, working_message }
-import ./handmade { in_place_lines }
+import ./handmade { in_place_lines, records }
 import ./hidden_plans {
   Planted, Shape, in_place_message, narrow_shapes, nearly_roomy_message, planted_message,
   roomy_message, solvable_message,
@@ -143,20 +143,8 @@ test "results on their own inputs cost no scratch when they fill the holes betwe
   expect_no_worse_than_hidden(in_place_message(u64(each(0..5)), 60, 4, 20))
 }
 
-// Fitting the largest fields first puts two of 8 bytes in a hole, and then gives up.
 test "results go on their own inputs even where fitting them between the pins gives up" {
-  var lines = ""
-  for hole in 0..16 {
-    for at, (size, offset) in [(8, 0), (6, 8), (6, 14)] {
-      name = "{hole}_{at}"
-      lines.add("request in{name} {size} at {22 * hole + offset}; reply out{name} {size};")
-      lines.add("step s{name} reads_first: in{name} -> out{name};")
-    }
-
-    lines.add("reply pin{hole} 1 at {22 * hole + 21}; step p{hole}: -> pin{hole};")
-  }
-
-  expect plan_message(message_from(22 * 16, lines), 1).plan.scratch_size == 0
+  expect plan_message(message_from(22 * 16, records(16, in_place: true)), 1).plan.scratch_size == 0
 }
 
 test "a check runs before its input is overwritten" {
