@@ -110,3 +110,13 @@ pub fn records(count: Int, in_place: Bool) -> Text {
 
   lines
 }
+
+// In a 71-byte buffer at an effort of 1, one search leaves gaps in this reply that save no scratch.
+// Its results aren't the size of their inputs, so the in-place layout can't close them.
+pub const needless_gaps_lines = """
+  request a 10; request b 10; request c 6; request d 6
+  request e 12; request f 5; request g 6; request h 12
+  reply p 5; reply q 10; reply r 8; reply s 7; reply t 4; reply u 7; reply v 8; reply w 4
+  step s0: b -> p; step s1: g -> q; step s2: h -> r; step s3: c -> s
+  step s4: d -> t; step s5: e -> u; step s6: f -> v; step s7 reads_first: a -> w
+  """

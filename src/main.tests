@@ -1,6 +1,6 @@
 // These tests run the real main on a simulated machine. They're grouped by rule.
 import server/scenarios { CommandResult, run_command, write_file }
-import ./handmade { in_place_lines, in_place_size, record_fields, records }
+import ./handmade { in_place_lines, in_place_size, needless_gaps_lines, record_fields, records }
 
 const reader: [u8] = embed "../examples/reader.txt"
 const checked = "  checked: no input is lost, and the reply matches a run with two buffers\n\n"
@@ -284,6 +284,22 @@ test "a reply gets a gap to avoid a save, unless max_reply forbids it" with scen
     plan_text("tight", layout: "mac buffer[0..4]", scratch: 4, work: tight),
   ]
   expect_plans(input, plans, reserve: 4)
+}
+
+test "a reply gets no gaps that save no scratch" with scenarios {
+  layout = "w buffer[0..4]; p buffer[4..9]; u buffer[9..16]; q buffer[16..26]; "
+    + "v buffer[26..34]; s buffer[34..41]; r buffer[41..49]; t buffer[49..53]"
+  work = """
+    run  s7: a buffer[0..10] -> w buffer[0..4]
+    run  s0: b buffer[10..20] -> p buffer[4..9]
+    run  s5: e buffer[32..44] -> u buffer[9..16]
+    run  s3: c buffer[20..26] -> s buffer[34..41]
+    run  s1: g buffer[49..55] -> q buffer[16..26]
+    run  s4: d buffer[26..32] -> t buffer[49..53]
+    run  s6: f buffer[44..49] -> v buffer[26..34]
+    run  s2: h buffer[55..67] -> r buffer[41..49]
+    """
+  expect_plan(71, needless_gaps_lines, layout, scratch: 0, work, options: "--effort 1")
 }
 
 // Expects every result on its own input, with no gap and no scratch.

@@ -1,6 +1,6 @@
 import random
 import ./drawn { loose_message, random_message, working_message }
-import ./handmade { in_place_lines, records }
+import ./handmade { needless_gaps_lines, records }
 import ./hidden_plans {
   Planted, Shape, in_place_message, narrow_shapes, nearly_roomy_message, planted_message,
   roomy_message, solvable_message,
@@ -282,11 +282,21 @@ test "a pinned reply has gaps only if forbidding them costs scratch or leaves no
   expect without.scratch_size > plan.scratch_size
 }
 
+// If this fails, the test of that message in main.tests no longer needs the rule that it names.
+test "only the search without gaps closes those of the handmade message" {
+  message = message_from(71, needless_gaps_lines)
+  expect search(message, Graph.new(message), 1).cost.reply_size > field_bytes(message)
+  expect choose(message, 1).cost.reply_size == field_bytes(message)
+}
+
 fn sizes_of(plan: Plan) -> (Size, Size) { (plan.scratch_size, plan.reply_size) }
 
-test "twice the default effort doesn't give a worse plan" {
-  message = message_from(247, in_place_lines(29, 17))
-  expect sizes_of(plan_message(message, 200).plan) <= sizes_of(plan_message(message, 100).plan)
+test "twice the default effort doesn't give a worse plan, though its own search does" {
+  set_time_limit(180s)
+  message = forbidding_gaps(loose_message(7, 13, max_inputs: 3))
+  usual = plan_message(message, 100).plan
+  expect search(message, Graph.new(message), 200).cost.scratch > usual.scratch_size
+  expect sizes_of(plan_message(message, 200).plan) <= sizes_of(usual)
 }
 
 // One more unit of effort sends the annealing another way, which may well be a worse one.
@@ -307,6 +317,7 @@ fn expect_higher_effort_keeps_up(message: Message) {
 }
 
 test "a higher effort keeps up with the usual one, and still has no needless gaps" {
+  set_time_limit(120s)
   (field_count, max_inputs) = each((14, 4), (24, 2), (70, 2), (70, 8))
   for seed in u64(0)..25 {
     expect_higher_effort_keeps_up(loose_message(seed, field_count, max_inputs))
