@@ -1,10 +1,10 @@
 # replyplan
-Plans how a chip with room for only one message can build each reply in the buffer that holds its request. You list the request's layout, the reply's fields and the steps that compute them. It chooses the reply's offsets and the order of the steps, saves a field in scratch space where it has to, and checks the plan against a run with two buffers.
+Some chips, such as the card reader in a payment terminal, have room for only one message. They have to build each reply in the buffer that holds its request, without overwriting anything that they still need.
 
-    stet build
-    tmp/main examples/balance.txt
+replyplan works out how. You list the request's fields, the reply's fields and the steps that compute them. It chooses where the reply's fields go and in what order the steps run, and uses as little scratch space outside the buffer as it can. It checks each plan before it prints it.
 
-That file says:
+## A first plan
+examples/balance.txt describes one message:
 
     buffer 12
 
@@ -20,7 +20,12 @@ That file says:
       step lookup: account -> amount
       step seal reads_first: nonce status amount -> mac
 
-and its plan is:
+Build the program, and run it on that file. With no file, it reads standard input.
+
+    stet build
+    tmp/main examples/balance.txt
+
+It prints:
 
     message balance
       reply: 12 bytes
@@ -37,16 +42,20 @@ and its plan is:
 
     scratch to reserve: 8 bytes
 
-examples/reader.txt has two larger messages. With no file, it reads standard input.
+`buffer[2..8]` means bytes 2 to 7. Your code has to do the lines of work in order:
+- `save` copies a request field to scratch.
+- `run` runs a step, with its inputs and results where the line says.
+- `move` shifts a value down within scratch to make room. Its ranges may overlap.
+- `zero` clears a secret, a gap in the reply, or the scratch.
 
 ## Describing messages
 | Line | Meaning |
 |-|-|
-| `buffer SIZE` | The chip's buffer, of up to 1,048,576 bytes. This comes first. |
-| `message NAME` | Starts a request and its reply. A file can have several. |
-| `request NAME SIZE [at OFFSET] [secret]` | The request's next field. Without `at`, it follows the previous one. `secret` has it wiped as soon as it's been used. |
+| `buffer SIZE` | The size of the chip's buffer. This comes first. |
+| `message NAME` | Starts a request and its reply. A file can have several, as examples/reader.txt does. |
+| `request NAME SIZE [at OFFSET] [secret]` | The request's next field. Without `at`, it follows the previous one. |
 | `reply NAME SIZE [at OFFSET]` | A reply field. `at` pins it. |
-| `temp NAME SIZE` | A working value, such as a session key, which isn't part of the reply. It may be larger than the buffer. A message's working values add up to 1,048,576 bytes at most. |
+| `temp NAME SIZE` | A working value, such as a session key, which isn't part of the reply. It may be larger than the buffer. |
 | `max_reply SIZE` | The longest that this reply may be, which is otherwise the buffer's size. To forbid gaps, give the sum of its fields. |
 | `step NAME [reads_first] [after STEP...]: INPUT... -> OUTPUT...` | A step, which reads fields and working values, and writes reply fields and working values. Either list may be empty. |
 
@@ -54,50 +63,69 @@ Numbers are decimal or `0x` hex, and `#` starts a comment. List a field or a wor
 
 A step's results are kept off its own inputs, since it may write as it reads. Mark it `reads_first` if it's done with all of its inputs before it writes anything, as a hash is. That only lets its reply fields go over its inputs, and never its working values.
 
-### Working values, checks and waiting
+Steps run as you listed them, unless that takes more scratch with the chosen offsets. So a step is only sure to wait for the results that it reads, and for the steps that it's `after`. Those have to be listed above it, and they run first even if that costs scratch.
+
+### Checks, working values and secrets
+examples/generate_ac.txt checks a PIN, derives a key and signs with it:
+
     buffer 16
+
     message generate_ac
-      request nonce 4
-      request amount 4
+      request nonce     4
+      request amount    4
       request pin_block 8 secret
       temp key 16
       reply cryptogram 8 at 0
+
       step verify: pin_block ->
       step derive after verify: nonce -> key
       step sign: key amount -> cryptogram
 
-needs 20 bytes of scratch, for this work:
+`tmp/main examples/generate_ac.txt` prints:
 
-    run  verify: pin_block buffer[8..16] ->
-    zero buffer[8..16]
-    run  derive: nonce buffer[0..4] -> key scratch[0..16]
-    save amount: buffer[4..8] -> scratch[16..20]
-    run  sign: key scratch[0..16] amount scratch[16..20] -> cryptogram buffer[0..8]
-    zero scratch[0..20]
+    message generate_ac
+      reply: 8 bytes
+        cryptogram buffer[0..8] pinned
+      scratch: 20 bytes, the least possible
+      work:
+        run  verify: pin_block buffer[8..16] ->
+        zero buffer[8..16]
+        run  derive: nonce buffer[0..4] -> key scratch[0..16]
+        save amount: buffer[4..8] -> scratch[16..20]
+        run  sign: key scratch[0..16] amount scratch[16..20] -> cryptogram buffer[0..8]
+        zero scratch[0..20]
+      checked: no input is lost, and the reply matches a run with two buffers
 
-A working value lives only in scratch, from the start of the step that writes it to the end of the last that reads it. If none reads it, it's room for that one step. A message that has any ends by zeroing its scratch.
+    scratch to reserve: 20 bytes
 
-A step with no outputs is a check. Nothing waits for a check unless you say so. `after` names steps listed above that all have to run first, even if that costs scratch, though others may come between.
+`verify` is a check, which is a step with no outputs. Nothing waits for a check unless you say so with `after`.
 
-### The order of the steps
-Steps run as you listed them, unless that takes more scratch with the offsets that were chosen. If it does, in a message of up to 64 steps, two that run one straight after the other are out of order only if swapping them would take more scratch. Less scratch always wins, so use `after` wherever a step has to wait for one whose results it doesn't read.
+`key` is a working value. It lives only in scratch, from the step that writes it to the last that reads it. If no step reads it, it's just room for its writer. A message that has any ends by zeroing its scratch.
 
-### Secrets
-A `secret` request field, such as `pin_block` above, is wiped straight after the last step to run that reads it, or at the very start if none does. If it was saved, its copy in scratch is wiped next. Bytes of it that a reply field has already gone over are left alone, so its wipe may take several `zero` lines, or none, and a step has to write all of such a reply field. Each `move` of a secret is followed at once by a `zero` line for what it leaves behind. A working value can't be secret. Marking a field only adds `zero` lines to the plan, and doesn't make its readers run any sooner.
+`pin_block` is a secret, which only a request field can be. It's wiped from the buffer and from scratch straight after the last step to run that reads it, or at the start if none does. Bytes that a reply field has already gone over are left alone.
 
-A plan covers only a run in which every step goes ahead. If your code stops early, as when a check fails, it has to wipe scratch and its secrets itself.
+## How good a plan is
+A plan's scratch is the most that saved fields and working values take together during any step. The planner wants the least of that, and then the shortest reply. A reply has gaps only if forbidding them would take more scratch, or leave no plan.
 
-## Reading a plan
-`buffer[2..8]` is bytes 2 to 7. `save` copies a field to scratch, `run` runs a step with its inputs where the line says, and `zero` clears a secret, a gap in the reply, or the scratch. `move` slides a saved field or a working value down within scratch to make room. Its ranges may overlap, so copy from the lowest byte up.
+"The least possible" means that no plan needs less scratch. A message of up to five steps and five fields a side, in a 16-byte buffer, gets that at the default effort, however many working values it has. "Five fields a side" means five in the request and five in the reply.
 
-The scratch size is the most that saved fields and working values take together during any step. The planner wants the least of that, and then the shortest reply. "The least possible" means that no offsets and order need less scratch. "The least found" means that the search didn't finish, which is common beyond ten free fields when some scratch is needed. The plan is just as safe. A higher `--effort` than the default of 100 may improve it, and never gives a worse one than the default does. Beyond 64 request fields, reply fields or steps, a plan is only known to be the least if it needs no scratch, or just what one step's working values take.
+"The least found" means that the search didn't finish, which is common with more than ten unpinned fields. The plan is just as safe. An `--effort` above the default of 100 may improve it, and never does worse than the default.
 
-One layout that it tries puts the free fields on bytes that no step reads, or if they don't fit there, as late as `max_reply` allows. Another puts the result of each `reads_first` step on that step's own input, where nothing else needs it. A reply has gaps only if forbidding them with `max_reply` would give more scratch, or no plan.
+## Limits
+The buffer may have up to 1,048,576 bytes, and a message's working values may add up to as many. Beyond 64 request fields, reply fields or steps, a plan is only known to be the least if it needs no scratch, or just what one step's working values take.
 
-At the default effort, a search takes up to about a second. One on a message with 65,536 fields takes up to three, and one with 300,000 that are mostly saved takes twenty. A million secrets add under a second. A million working values take about three seconds and up to 650 MB, but if scratch holds 100,000 while others come and go among them, that takes half a minute, and grows with the square of their number. The checks add about a second for every 80 MB that the steps read in all. A higher effort takes longer in proportion, but the search stays under 512 MB.
+These are rough times at the default effort:
 
-If a search doesn't finish and its reply has gaps, a second one forbids them, and the two take two to three times as long as the first. Above the default effort, searches that don't finish are also made at the default, which can double the time. Tens of thousands of pins, or 100,000 working values among a few dozen steps, can take far longer than any of these times.
+| Message | Time |
+|-|-|
+| A few fields | Under a second |
+| 10 to 200 fields a side | Up to 4 seconds |
+| 65,536 fields a side, so 131,072 in all | Up to 11 seconds |
+| A million secrets or working values | About 2 seconds and 700 MB at most |
 
+Some huge messages take a minute or more, such as those with tens of thousands of pins, or with 100,000 values in scratch at once. The checks add about a second for every 80 MB that the steps read. A higher effort takes longer in proportion, and may repeat the default's searches too, but the search stays under 512 MB.
+
+## Exit codes
 | Exit code | Meaning |
 |-|-|
 | 0 | Every message has a plan. Otherwise no plan is printed. |
@@ -107,53 +135,47 @@ If a search doesn't finish and its reply has gaps, a second one forbids them, an
 | 4 | It gave up fitting fields between pins, which can happen with bytes to spare. A higher `--effort` may settle it. |
 | 5 | A plan failed its checks, which is a bug in replyplan. |
 
-## What's proved, checked and tested
-**Checked on every run.** The search isn't proved. Instead, each plan is audited byte by byte, and isn't printed unless it passes. It's proved that in a plan that passes (src/rules.stet and src/chip.stet):
-- each step runs exactly once, and later than every step that it's `after`
-- each step finds all of its inputs intact
-- a step's results don't go over each other or over its inputs, except that a `reads_first` step's reply fields may go over its inputs
-- the reply is exactly what a chip with two buffers would build in the same layout, for any request and whatever the steps compute
-- the reply's fields don't overlap, its gaps are zero, and it's no longer than `max_reply`
-- pinned fields keep their offsets
-- nothing is read or written outside the chip's buffer, or past the plan's scratch size
-- a working value is never in the buffer, and if the message has any, scratch ends as all zeros
-- a secret is gone from the buffer and from scratch straight after its last reader, before any other `save`, `move` or `run`. One that no step reads is gone before the first of those
-- no working value is put over a byte of a secret, so a secret is gone from scratch by then even if no step writes anything to its working values
+## What's proved and what's tested
+### Checked on every run
+The search isn't proved. Instead, each plan is audited byte by byte, and isn't printed unless it passes. It's also tried against a run with two buffers on four sample requests, with a hash standing in for each step.
 
-Each plan is also tried against a run with two buffers on four sample requests, with a hash standing in for each step.
+These things are proved of any plan that passes the audit (src/rules.stet and src/chip.stet):
+- Each step runs exactly once, later than every step that it's `after`, and finds its inputs intact.
+- A step's results don't go over each other or over its inputs, except as `reads_first` allows.
+- The reply is exactly what a chip with two buffers would build in the same layout, for any request and whatever the steps compute.
+- Pinned fields keep their offsets. The reply's fields don't overlap, its gaps are zero, and it's no longer than `max_reply`.
+- Nothing is read or written outside the buffer, or past the plan's scratch size.
+- A working value is never in the buffer, and if the message has any, scratch ends as all zeros.
+- Once no step is left to read a secret, it's gone from the buffer and from scratch before the next `save`, `move` or `run`, and when the plan ends.
+- No working value is put over a secret, so that holds for scratch even if no step fills its working values.
 
-**What those proofs assume of your code:**
-- It follows the plan to the end, and copies each `save` and `move` from the lowest byte up.
+### What the proofs assume of your code
+- It follows the plan to the end. If it stops early, as when a check fails, it has to wipe scratch and its secrets itself.
+- It copies each `save` and `move` from the lowest byte up.
 - Each step writes every byte of its listed results, and nothing else. A byte of a reply field that it skips may still hold part of a secret. A working value that's only room needn't be filled for a secret's wipe to work.
 - A step's results depend only on its listed inputs, and it really reads first if you marked it so.
 
-They don't follow what a step copies or computes from a secret or a working value. That counts as a new value.
+What a step copies or computes from a secret or a working value counts as a new value, and the proofs don't follow it.
 
-**Proved for every file that's accepted** (src/message.stet):
-- the request's fields are in order, don't overlap and are inside the buffer
-- `max_reply` and the working values are within their limits
-- `after` names only earlier steps
-- each reply field and working value is written by exactly one step, which is listed before any that reads it
+### Also proved
+- In every message that's accepted, the request's fields are in order, apart and inside the buffer, and `max_reply` and the working values are within their limits. `after` names only earlier steps, and each result has exactly one writer, which is listed before its readers (src/message.stet).
+- Adding the wipes of secrets changes nothing in a plan but its `zero` lines, and nothing at all if there are no secrets (src/wipe.stet).
+- If a refusal says that two pins overlap, that a pin goes past the reply's limit, or that the fields add up to too much, then that's true (src/packing.stet).
 
-**Proved of adding the wipes** (src/wipe.stet): it changes nothing in the plan but its `zero` lines, and nothing at all if there are no secrets. It's only tested that the closing `zero` lines stay as they were, and that the search ignores the marks.
-
-**Proved of a refusal** (src/packing.stet): if it says that two pins overlap, that a pin goes past the reply's limit, or that the fields add up to too much, then that's true.
-
-**Only tested.** The proofs don't cover reading the file, or putting a plan or a refusal into words. Nor do they say that a plan is found, that its saves are needed, that its steps keep to the listed order, or that its scratch is the least.
+### Only tested
+Everything else is only tested. `stet test --scripts` runs the tests, and `stet prove` checks the proofs. The model in this table is a slow planner that tries every offset and order.
 
 | What | How it's tested |
 |-|-|
-| The file is read as it was written | Examples, and generated descriptions |
-| The printed text says what the plan does, and each save in it is needed | A test follows the text as an engineer would, on messages of up to 40 fields a side, and of up to 80 steps with working values, checks and waits |
-| A wipe covers just the bytes that hold its secret, in the order that NOTES.md gives, each move of a secret has its `zero` line, and the rest of the plan is the same as without the marks | That test again, on the same kinds of message with about half of the request marked |
-| Steps run out of turn only where that saves scratch | Against the exact model's scratch for the listed order and for each swap, on up to 65 steps or 200 fields a side |
-| Scratch is handed out in the order that NOTES.md gives | Examples |
-| "Scratch to reserve" is the most that any message needs | Examples |
-| A plan is found when there is one, unless it gives up with exit code 4, and "can't be fitted around the pinned ones" is true | Against a planner that tries every offset and order, on up to 4 fields a side. Larger replies, of up to 64 fields, are made so that they're known to fit |
-| "The least possible" is true | Against that same planner. On 20 to 64 fields, against an exact model, where at most 5 fields are free and the steps form at most 5 chains, and on rings of pinned fields whose answer is known. With up to 12 free fields or with independent steps, only that neither a hidden plan nor a long random search beats it. With working values, checks and waits, against an exact model on up to 8 steps and 3 fields a side, and on up to 66 steps whose answer is known |
-| Five steps and five fields a side in a 16-byte buffer get "the least possible" | Generated messages, with up to 500 working values |
-| "The least found" is no worse than putting the free fields in spare room | On up to 200 fields a side, where one stretch that no step reads holds them all. On up to 70, where the buffer is a few bytes too short to hold the reply after the request |
-| It's no worse than putting results on their own inputs | On up to 70 such results, with pins, working values and other free fields, and on one message of 123,361 |
-| A reply has gaps only if they save scratch | Against the same message with gaps forbidden, on up to 70 fields a side |
-| An effort above the default is no worse than the default | On four messages at 101 or 200, and on a hundred with 3 and 2 standing in for those efforts |
-| A long search stays under 512 MB | slow/memory.sh, which is run by hand. It's only proved that the number of dead ends that a search remembers has a limit |
+| The file is read as it was written. | Examples and generated files |
+| The printed text says what the plan does, and each save is needed. | By following the text, on generated messages |
+| Each wipe covers just its secret, and marking a secret changes nothing else. | By following the text, with and without marks |
+| Scratch is handed out and reserved as NOTES.md says. | Examples |
+| Steps run out of turn only to save scratch. | Against the model |
+| A reply that fits gets a plan, or exit code 4. | Against the model, and on replies made to fit |
+| "The least possible" is true. | Against the model, or known plans if it's too slow |
+| Five steps and five fields a side get "the least possible". | Generated messages |
+| "The least found" is no worse than the layouts in NOTES.md. | Against known plans |
+| A reply has no needless gaps. | Against the same message with gaps forbidden |
+| An effort above the default does no worse. | By planning at both efforts |
+| A long search stays under 512 MB. | slow/memory.sh, which is run by hand |
