@@ -44,8 +44,8 @@ pub fn plan_message(message: Message, effort: Effort) -> CheckedPlan {
   trial.check(message, plan)
 
   // The search only ruled out plans that beat its own cost, so this plan has to meet that cost.
-  floor = if best.is_optimal { best.cost.scratch } else { message.scratch_floor() }
-  CheckedPlan { message, plan, is_least_scratch: plan.scratch_size == floor }
+  least = if best.is_optimal { best.cost.scratch } else { message.scratch_floor() }
+  CheckedPlan { message, plan, is_least_scratch: plan.scratch_size == least }
 }
 
 // A search that doesn't finish can do better with less effort, or with fewer layouts to try. So two
